@@ -2,3 +2,123 @@
 // contributed to each field.
 
 pub module
+
+// What a later layer's value does to an earlier one's. Any field can be unset, whatever its rule.
+pub type Rule = replace | append | combine
+
+// The user's type for field keys. The rule comes from the key, and not from an argument, so layers
+// that are built or merged in different places can't disagree about it.
+pub trait FieldKey: Key + Copy + Owned { merge_rule(self) -> Rule uses nothing }
+
+// One thing that a layer says. `append` is for fields with that rule, and `set` is for the others.
+pub type Change<K, V> = set(K, V) | append(K, List<V>) | unset(K)
+
+// Why a layer's changes were refused, with the key of the first bad one.
+pub type Mistake<K> = needs_append(K) | needs_set(K) | set_twice(K)
+
+pub Mistake<K: Shown> is Shown {
+  fn text(self) -> Text {
+    match self {
+      :needs_append(key) => "{key} is a list, so it's appended to and can't be set"
+      :needs_set(key) => "{key} isn't a list, so it's set and can't be appended to"
+      :set_twice(key) => "{key} is combined, so one layer can give it only one value"
+    }
+  }
+}
+
+// A field holds a list if its rule is `append`, and a single value otherwise.
+pub type Value<V> = single(V) | list(List<V>)
+
+// All that a layer knows about one field.
+pub data Field<V, Name> {
+  // This is none if the field was unset and hasn't been refilled.
+  value: Value<V>? = none,
+  // The layers that the value came from, earliest first.
+  contributors: List<Name> = [],
+  // The last layer that unset the field. It stays when the field is refilled, since a later merge
+  // still has to discard whatever is beneath.
+  unset_by: Name? = none,
+}
+
+// One layer, or any number of adjacent ones that have been merged.
+pub type Layer<K: FieldKey, V: Owned + Copy, Name: Owned + Copy> { fields: Map<K, Field<V, Name>> }
+
+Layer is Equal
+
+pub fn Layer.empty() -> Layer<K, V, Name> { Layer { fields: Map() } }
+
+// Builds a layer by applying its changes in order.
+pub fn Layer.of(name: Name, take changes: List<Change<K, V>>) -> Layer<K, V, Name>
+    fails Mistake<K> {
+  var fields = Map<K, Field<V, Name>>()
+  for change in take changes {
+    match take change {
+      :set(key, value) => {
+        if key.merge_rule() is :append { fail Mistake.needs_append(key) }
+        edit field = fields.get_or_insert(key, Field {})
+
+        // There's no combining function here, and keeping either value would lose the other.
+        if key.merge_rule() is :combine and field.value is not none { fail Mistake.set_twice(key) }
+        field.value = :single(value)
+        field.contributors = [name]
+      }
+      :append(key, items) => {
+        if key.merge_rule() is not :append { fail Mistake.needs_set(key) }
+        edit field = fields.get_or_insert(key, Field {})
+        if edit field.value is some(:list(so_far)) {
+          so_far.append(items)
+        } else {
+          field.value = :list(items)
+          field.contributors = [name]
+        }
+      }
+      :unset(key) => fields[key] = Field { unset_by: name }
+    }
+  }
+
+  Layer { fields }
+}
+
+// Returns none if no layer has mentioned the field.
+pub fn Layer.field(self, key: K) -> read Field<V, Name>? {
+  from self
+
+  @fields.get(key)
+}
+
+// The value of a field that's replaced or combined, or none if it's unset or was never given.
+pub fn Layer.value(self, key: K) -> read V? {
+  from self
+  require key.merge_rule() is not :append
+
+  field = try @fields.get(key)
+  if field.value is some(:single(value)) { value } else { none }
+}
+
+// The list of a field that's appended to, or none if it's unset or was never given.
+pub fn Layer.items(self, key: K) -> [V]? {
+  from self
+  require key.merge_rule() is :append
+
+  field = try @fields.get(key)
+  if field.value is some(:list(items)) { items[..] } else { none }
+}
+
+// The layers that the field's value came from, earliest first. There are none if it has no value.
+pub fn Layer.contributors(self, key: K) -> [Name] {
+  from self
+
+  field = @fields.get(key) else return []
+  field.contributors
+}
+
+// The last layer that unset the field, whether or not it has been refilled since.
+pub fn Layer.unset_by(self, key: K) -> read Name? {
+  from self
+
+  field = try @fields.get(key)
+  try field.unset_by
+}
+
+// Every field that has been mentioned, even if only to unset it, in order of first mention.
+pub fn Layer.keys(self) -> List<K> { @fields.keys() }
