@@ -122,3 +122,46 @@ pub fn Layer.unset_by(self, key: K) -> read Name? {
 
 // Every field that has been mentioned, even if only to unset it, in order of first mention.
 pub fn Layer.keys(self) -> List<K> { @fields.keys() }
+
+// Merges `later` over `earlier`. Where both have a value for a combined field, it calls
+// `combine(key, earlier_value, later_value)`, which has to be associative for each key, and the
+// same in every merge. It needn't be commutative. If it fails, so does the merge.
+pub fn merge<K: FieldKey, V: Owned + Copy, Name: Owned + Copy, E>(
+  take earlier: Layer<K, V, Name>,
+  take later: Layer<K, V, Name>,
+  combine: pure fn(K, V, V) -> V fails E,
+) -> Layer<K, V, Name> fails E {
+  var fields = take earlier.fields
+  for key, field in take later.fields {
+    merge_field(key, edit fields.get_or_insert(key, Field {}), field, combine)
+  }
+
+  Layer { fields }
+}
+
+// This edits in place, so that a list isn't copied again for each layer that adds to it.
+fn merge_field<K: FieldKey, V: Owned + Copy, Name: Owned + Copy, E>(
+  key: K,
+  edit earlier: Field<V, Name>,
+  take later: Field<V, Name>,
+  combine: pure fn(K, V, V) -> V fails E,
+) fails E {
+  if later.unset_by is not none {
+    earlier = later
+    return
+  }
+
+  if key.merge_rule() is :replace or earlier.value is none {
+    earlier.value = later.value
+    earlier.contributors = later.contributors
+    return
+  }
+
+  earlier.value = match (earlier.value.take(), take later.value) {
+    (some(:list(first)), some(:list(second))) => :list(first + second)
+    (some(:single(first)), some(:single(second))) => :single(combine(key, first, second))
+    else => panic("a field that isn't unset has the kind of value that its rule calls for")
+  }
+
+  earlier.contributors.append(later.contributors)
+}

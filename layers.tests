@@ -62,3 +62,60 @@ expect Settings.of("file", []) == Settings.empty()
 
 expect "{Mistake.needs_set(Setting.color)}"
   == "color isn't a list, so it's set and can't be appended to"
+
+// This is associative but not commutative, so values that are combined out of order show.
+fn join(_key: Setting, earlier: Text, later: Text) -> Text { earlier + later }
+
+// A layer that gives every field its own name as the value.
+fn filled(name: Text) -> Settings {
+  Settings.of(name, [:set(:color, name), :append(:paths, [name]), :set(:prefix, name)])
+}
+
+fn cleared(name: Text) -> Settings { Settings.of(name, Setting.all.map(key => :unset(key))) }
+
+test "each field follows its own rule" {
+  merged = merge(filled("a"), filled("b"), join)
+  expect merged.value(:color) == "b" and merged.contributors(:color) == ["b"]
+  expect merged.items(:paths) == ["a", "b"] and merged.contributors(:paths) == ["a", "b"]
+  expect merged.value(:prefix) == "ab" and merged.contributors(:prefix) == ["a", "b"]
+}
+
+test "a layer leaves alone the fields that it doesn't mention" {
+  merged = merge(filled("a"), Settings.of("b", [:set(:color, "red")]), join)
+  key = each(Setting.paths, Setting.prefix)
+  expect merged.field(key) == filled("a").field(key)
+}
+
+test "an unset discards everything beneath, and the last one is named" {
+  merged = merge(merge(cleared("a"), filled("b"), join), cleared("c"), join)
+  expect merged.field(each(Setting.all)) == Field { unset_by: "c" }
+}
+
+test "an unset is remembered after its field is refilled" {
+  refilled = merge(cleared("b"), filled("c"), join)
+  merged = merge(filled("a"), refilled, join)
+  expect merged.value(:color) == "c" and merged.items(:paths) == ["c"]
+  expect merged.value(:prefix) == "c"
+
+  key = each(Setting.all)
+  expect merged.contributors(key) == ["c"] and merged.unset_by(key) == "b"
+}
+
+test "layers with the same name both count" {
+  merged = merge(filled("a"), filled("a"), join)
+  expect merged.value(:prefix) == "aa" and merged.contributors(:prefix) == ["a", "a"]
+}
+
+data Conflict { key: Setting }
+
+test "a failure to combine fails the merge, and its layers can still be used" {
+  earlier = filled("a")
+  later = filled("b")
+  expect merge(earlier, later, (key, _, _) => fail Conflict { key }) fails Conflict { key: :prefix }
+  expect earlier == filled("a") and later == filled("b")
+}
+
+test "a lone value isn't combined with anything" {
+  merged = merge(cleared("a"), filled("b"), (key, _, _) => fail Conflict { key })
+  expect merged.value(:prefix) == "b"
+}
