@@ -139,6 +139,16 @@ pub fn merge<K: FieldKey, V: Owned + Copy, Name: Owned + Copy, E>(
   Layer { fields }
 }
 
+// Merges a stack of layers, from the earliest to the latest. `combine` is as it is for `merge`.
+pub fn merge_all<K: FieldKey, V: Owned + Copy, Name: Owned + Copy, E>(
+  take stack: List<Layer<K, V, Name>>,
+  combine: pure fn(K, V, V) -> V fails E,
+) -> Layer<K, V, Name> fails E {
+  var merged = Layer<K, V, Name>.empty()
+  for layer in take stack { merged = merge(merged, layer, combine) }
+  merged
+}
+
 // This edits in place, so that a list isn't copied again for each layer that adds to it.
 fn merge_field<K: FieldKey, V: Owned + Copy, Name: Owned + Copy, E>(
   key: K,

@@ -119,3 +119,12 @@ test "a lone value isn't combined with anything" {
   merged = merge(cleared("a"), filled("b"), (key, _, _) => fail Conflict { key })
   expect merged.value(:prefix) == "b"
 }
+
+test "a stack is merged from first to last" {
+  merged = merge_all([filled("a"), cleared("b"), filled("c"), filled("d"), filled("e")], join)
+  expect merged.value(:color) == "e" and merged.contributors(:color) == ["e"]
+  expect merged.items(:paths) == ["c", "d", "e"]
+  expect merged.value(:prefix) == "cde" and merged.contributors(:prefix) == ["c", "d", "e"]
+}
+
+expect merge_all(List<Settings>(), join) == Settings.empty()

@@ -1,0 +1,127 @@
+// Compares the package, as a user sees it, with a slow model that's written from the spec. The
+// model never merges. It reads one field's history backward, and stops at what hides the rest.
+import layers { Change, Field, FieldKey, Layer, Rule, merge, merge_all }
+
+// There are few keys, so that layers often overlap. Two are combined, each in its own way.
+table Key  | rule: Rule {
+  replaced | :replace
+  appended | :append
+  joined   | :combine
+  dashed   | :combine
+}
+
+Key is FieldKey {
+  fn merge_rule(self) -> Rule { @rule }
+}
+
+fn combine(key: Key, earlier: Text, later: Text) -> Text {
+  if key is :dashed { "{earlier}-{later}" } else { earlier + later }
+}
+
+// What one layer says about one field. `refill` is an unset and then a value.
+type Saying = nothing | give | unset | refill
+
+// A layer has a saying for each key, and its name is its position in the stack.
+type Plan = [Saying; 4]
+
+fn value_from(name: Int) -> Text { "<{name}>" }
+
+// Layers add lists of different lengths, including empty ones.
+fn items_from(name: Int) -> List<Text> { List.filled_by((name + 1) % 3, at => "{name}.{at}") }
+
+fn build(plans: [Plan]) -> List<Layer<Key, Text, Int>> {
+  var stack = List<Layer<Key, Text, Int>>()
+  for name, plan in plans {
+    var changes = List<Change<Key, Text>>()
+    for key in Key.all {
+      saying = plan[Int(key)]
+      if saying is :unset | :refill { changes.push(:unset(key)) }
+      if saying is :give | :refill {
+        changes.push(
+          if key is :appended {
+            :append(key, items_from(name))
+          } else {
+            :set(key, value_from(name))
+          }
+        )
+      }
+    }
+
+    stack.push(Layer.of(name, changes))
+  }
+
+  stack
+}
+
+fn expected_field(plans: [Plan], key: Key) -> Field<Text, Int>? {
+  history = plans.map(plan => plan[Int(key)])
+  if history.all(saying => saying is :nothing) { return none }
+
+  var contributors = List<Int>()
+  for name, saying in reverse history {
+    if saying is :give | :refill { contributors.insert(0, name) }
+    if saying is :unset | :refill or (saying is :give and key is :replaced) { break }
+  }
+
+  unset_by = history.find_last_where(saying => saying is :unset | :refill)
+  if contributors.is_empty() { return Field { unset_by } }
+  Field {
+    value: match key {
+      :replaced => :single(value_from(contributors[0]))
+      :appended => :list(contributors.flat_map(items_from))
+      :joined => :single(contributors.map(value_from).join(""))
+      :dashed => :single(contributors.map(value_from).join("-"))
+    },
+    contributors,
+    unset_by,
+  }
+}
+
+fn expected_keys(plans: [Plan]) -> List<Key> {
+  var keys = List<Key>()
+  for plan in plans {
+    for key in Key.all {
+      if plan[Int(key)] is not :nothing { keys.push_unique(key) }
+    }
+  }
+
+  keys
+}
+
+fn expect_model(merged: Layer<Key, Text, Int>, plans: [Plan]) {
+  for key in Key.all { expect merged.field(key) == expected_field(plans, key) }
+  expect merged.keys() == expected_keys(plans)
+}
+
+test "a stack agrees with the model" (plans: List<Plan>) {
+  expect_model(merge_all(build(plans), combine), plans)
+}
+
+test "it does so whichever neighbors are merged first" (plans: List<Plan>, picks: List<u8>) {
+  var stack = build(plans)
+  for pick in picks {
+    if stack.size < 2 { break }
+    at = Int(pick) % (stack.size - 1)
+    later = stack.remove(at + 1)
+    stack[at] = merge(stack[at], later, combine)
+  }
+
+  expect_model(merge_all(stack, combine), plans)
+}
+
+test "every history of four layers agrees, with any run merged ahead of time" {
+  plans = List.filled_by(4, _ => [each(Saying.all); 4])
+  stack = build(plans)
+  for start in 0..=4 {
+    for end in start..=4 {
+      run = merge_all(stack[start..end], combine)
+      expect_model(merge_all(stack[..start] + [run] + stack[end..], combine), plans)
+    }
+  }
+}
+
+test "the empty layer changes nothing on either side" (plans: List<Plan>) {
+  merged = merge_all(build(plans), combine)
+  expect_model(merge(Layer.empty(), merged, combine), plans)
+  expect_model(merge(merged, Layer.empty(), combine), plans)
+}
