@@ -1,0 +1,80 @@
+// A build tool stacks its defaults, a project's file and its flags, and says where each setting
+// came from.
+import layers { Field, FieldKey, Layer, Rule, merge, merge_all }
+
+table Setting | rule: Rule {
+  compiler    | :replace
+  cache       | :replace
+  log_file    | :replace
+  include     | :append
+  warnings    | :append
+  max_jobs    | :combine
+}
+
+Setting is FieldKey {
+  fn merge_rule(self) -> Rule { @rule }
+}
+
+// All the fields share one type of value, so it has a case for each kind.
+type Datum = word(Text) | number(Int)
+
+Datum is Shown {
+  fn text(self) -> Text {
+    match self {
+      :word(word) => word
+      :number(number) => "{number}"
+    }
+  }
+}
+
+type Source = defaults | project | flags
+type Settings = Layer<Setting, Datum, Source>
+data NotANumber { setting: Setting }
+
+// Any layer may lower a limit, but it has to unset the limit to raise it.
+fn lower_limit(setting: Setting, earlier: Datum, later: Datum) -> Datum {
+  (:number(first), :number(second)) = (earlier, later) else fail NotANumber { setting }
+  :number(min(first, second))
+}
+
+fn explain(field: Field<Datum, Source>) -> Text {
+  sources = field.contributors.map(source => source.name).join(", ")
+  shown = match field.value {
+    some(:single(value)) => "{value}, from {sources}"
+    some(:list(items)) => "{items.map(item => "{item}").join(" ")}, from {sources}"
+    none => "no value"
+  }
+
+  if field.unset_by is some(source) { "{shown} (unset by {source})" } else { shown }
+}
+
+fn main() {
+  defaults = Settings.of(:defaults, [
+    :set(:compiler, :word("cc")),
+    :set(:cache, :word(".cache")),
+    :append(:include, [:word("std")]),
+    :append(:warnings, [:word("all")]),
+    :set(:max_jobs, :number(8)),
+  ])
+
+  project = Settings.of(:project, [
+    :set(:compiler, :word("clang")),
+    :append(:include, [:word("vendor")]),
+    :set(:max_jobs, :number(4)),
+  ])
+
+  flags = Settings.of(:flags, [
+    :unset(:cache),
+    :unset(:warnings),
+    :append(:warnings, [:word("unused")]),
+    :set(:max_jobs, :number(16)),
+  ])
+
+  // The first two are the same for every run, so they can be merged ahead of time.
+  base = merge_all([defaults, project], lower_limit)
+  settings = merge(base, flags, lower_limit)
+
+  for setting in Setting.all {
+    Console.print("{setting}: {settings.field(setting).map(explain) else "never mentioned"}")
+  }
+}
