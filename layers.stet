@@ -42,6 +42,7 @@ pub data Field<V, Name> {
 
 // One layer, or any number of adjacent ones that have been merged.
 pub type Layer<K: FieldKey, V: Owned + Copy, Name: Owned + Copy> { fields: Map<K, Field<V, Name>> }
+  claim every key, field in @fields { is_sound(key.merge_rule(), field) }
 
 Layer is Equal
 
@@ -128,11 +129,31 @@ pub fn Layer.keys(self) -> List<K> { @fields.keys() }
 // same in every merge. It needn't be commutative. If it fails, so does the merge.
 pub fn merge<K: FieldKey, V: Owned + Copy, Name: Owned + Copy, E>(
   take earlier: Layer<K, V, Name>,
-  take later: Layer<K, V, Name>,
+  later: Layer<K, V, Name>,
   combine: pure fn(K, V, V) -> V fails E,
 ) -> Layer<K, V, Name> fails E {
+  claim if succeeds {
+    every key: K {
+      is_merge_of(key, earlier.field(key), later.field(key), result.field(key), combine)
+    }
+  }
+
   var fields = take earlier.fields
-  for key, field in take later.fields {
+  for key, field in later.fields {
+    invariant every other: K {
+      if _rest.has(other) {
+        identical(fields.get(other), (old earlier).field(other))
+      } else {
+        is_merge_of(
+          other,
+          (old earlier).field(other),
+          later.field(other),
+          fields.get(other),
+          combine,
+        )
+      }
+    }
+
     merge_field(key, edit fields.get_or_insert(key, Field {}), field, combine)
   }
 
@@ -141,11 +162,11 @@ pub fn merge<K: FieldKey, V: Owned + Copy, Name: Owned + Copy, E>(
 
 // Merges a stack of layers, from the earliest to the latest. `combine` is as it is for `merge`.
 pub fn merge_all<K: FieldKey, V: Owned + Copy, Name: Owned + Copy, E>(
-  take stack: List<Layer<K, V, Name>>,
+  stack: [Layer<K, V, Name>],
   combine: pure fn(K, V, V) -> V fails E,
 ) -> Layer<K, V, Name> fails E {
   var merged = Layer<K, V, Name>.empty()
-  for layer in take stack { merged = merge(merged, layer, combine) }
+  for layer in stack { merged = merge(merged, layer, combine) }
   merged
 }
 
@@ -174,4 +195,44 @@ fn merge_field<K: FieldKey, V: Owned + Copy, Name: Owned + Copy, E>(
   }
 
   earlier.contributors.append(later.contributors)
+}
+
+// The claims above are written in terms of these definitions, which are never compiled.
+
+// A field has the kind of value that its rule calls for, and contributors exactly if it has a
+// value.
+spec fn is_sound<V: Owned + Copy, Name: Owned + Copy>(rule: Rule, field: Field<V, Name>) -> Bool {
+  match field.value {
+    none => field.contributors.size == 0 and field.unset_by is not none
+    some(:list(_)) => rule is :append and field.contributors.size > 0
+    some(:single(_)) => (rule is :replace and field.contributors.size == 1)
+      or (rule is :combine and field.contributors.size > 0)
+  }
+}
+
+spec fn is_merge_of<K: FieldKey, V: Owned + Copy, Name: Owned + Copy, E>(
+  key: K,
+  earlier: Field<V, Name>?,
+  later: Field<V, Name>?,
+  merged: Field<V, Name>?,
+  combine: pure fn(K, V, V) -> V fails E,
+) -> Bool {
+  above = later else return identical(merged, earlier)
+  below = earlier else return identical(merged, later)
+  if above.unset_by is not none { return identical(merged, later) }
+
+  field = merged else return false
+  if not identical(field.unset_by, below.unset_by) { return false }
+  if key.merge_rule() is :replace or below.value is none {
+    return identical(field.value, above.value) and identical(field.contributors, above.contributors)
+  }
+
+  identical(field.contributors, below.contributors + above.contributors)
+    and match (below.value, above.value, field.value) {
+      (some(:list(first)), some(:list(second)), some(:list(both))) =>
+        identical(both, first + second)
+      (some(:single(first)), some(:single(second)), some(:single(both))) =>
+        combine(key, first, second) returns expected and identical(both, expected)
+      else => false
+    }
 }

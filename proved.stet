@@ -1,0 +1,36 @@
+// The laws that relate several merges. This file is only here for its proofs, and the package's
+// users can't import it.
+import ./layers { FieldKey, Layer, merge }
+
+pub proof fn merging_is_associative<K: FieldKey, V: Owned + Copy, Name: Owned + Copy>(
+  a: Layer<K, V, Name>,
+  b: Layer<K, V, Name>,
+  c: Layer<K, V, Name>,
+  key: K,
+  combine: pure fn(K, V, V) -> V,
+) {
+  require every x: V, y: V, z: V {
+    identical(combine(key, combine(key, x, y), z), combine(key, x, combine(key, y, z)))
+  }
+
+  claim if merge(a, b, combine) returns ab
+      and merge(b, c, combine) returns bc
+      and merge(ab, c, combine) returns left
+      and merge(a, bc, combine) returns right {
+    identical(left.field(key), right.field(key))
+  }
+}
+
+pub proof fn empty_layer_changes_nothing<K: FieldKey, V: Owned + Copy, Name: Owned + Copy>(
+  layer: Layer<K, V, Name>,
+  key: K,
+  combine: pure fn(K, V, V) -> V,
+) {
+  claim if merge(Layer.empty(), layer, combine) returns merged {
+    identical(merged.field(key), layer.field(key))
+  }
+
+  claim if merge(layer, Layer.empty(), combine) returns merged {
+    identical(merged.field(key), layer.field(key))
+  }
+}
