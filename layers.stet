@@ -165,8 +165,23 @@ pub fn merge_all<K: FieldKey, V: Owned + Copy, Name: Owned + Copy, E>(
   stack: [Layer<K, V, Name>],
   combine: pure fn(K, V, V) -> V fails E,
 ) -> Layer<K, V, Name> fails E {
+  // A field names the contributors of the layers that nothing later hides, and has just their
+  // items.
+  claim if succeeds {
+    every key: K {
+      is_made_from(key, stack[first_visible(stack, key)..], result)
+    }
+  }
+
   var merged = Layer<K, V, Name>.empty()
-  for layer in stack { merged = merge(merged, layer, combine) }
+  for at, layer in stack {
+    invariant every key: K {
+      is_made_from(key, stack[first_visible(stack[..at], key)..at], merged)
+    }
+
+    merged = merge(merged, layer, combine)
+  }
+
   merged
 }
 
@@ -235,4 +250,30 @@ spec fn is_merge_of<K: FieldKey, V: Owned + Copy, Name: Owned + Copy, E>(
         combine(key, first, second) returns expected and identical(both, expected)
       else => false
     }
+}
+
+// The position of the last layer that unsets or replaces a field, or 0 if none does.
+spec fn first_visible<K: FieldKey, V: Owned + Copy, Name: Owned + Copy>(
+  stack: [Layer<K, V, Name>],
+  key: K,
+) -> Int {
+  claim 0 <= result <= stack.size
+
+  last = stack.last() else return 0
+  if last.field(key) is some(field)
+      and (field.unset_by is not none or key.merge_rule() is :replace) {
+    return stack.size - 1
+  }
+
+  first_visible(stack[..stack.size - 1], key)
+}
+
+spec fn is_made_from<K: FieldKey, V: Owned + Copy, Name: Owned + Copy>(
+  key: K,
+  visible: [Layer<K, V, Name>],
+  merged: Layer<K, V, Name>,
+) -> Bool {
+  identical(merged.contributors(key), visible.flat_map(layer => layer.contributors(key)))
+    and (key.merge_rule() is not :append
+      or identical(merged.items(key) else [], visible.flat_map(layer => layer.items(key) else [])))
 }

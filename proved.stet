@@ -34,3 +34,20 @@ pub proof fn empty_layer_changes_nothing<K: FieldKey, V: Owned + Copy, Name: Own
     identical(merged.field(key), layer.field(key))
   }
 }
+
+// Once a layer unsets a field, nothing beneath it can be seen, whatever is merged over that layer
+// ahead of time.
+pub proof fn unset_values_never_return<K: FieldKey, V: Owned + Copy, Name: Owned + Copy>(
+  beneath: Layer<K, V, Name>,
+  unsetting: Layer<K, V, Name>,
+  refilling: Layer<K, V, Name>,
+  key: K,
+  combine: pure fn(K, V, V) -> V,
+) {
+  require unsetting.unset_by(key) is not none
+
+  claim if merge(unsetting, refilling, combine) returns upper
+      and merge(beneath, upper, combine) returns merged {
+    merged.unset_by(key) is not none and identical(merged.field(key), upper.field(key))
+  }
+}
