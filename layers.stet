@@ -51,8 +51,16 @@ pub fn Layer.empty() -> Layer<K, V, Name> { Layer { fields: Map() } }
 // Builds a layer by applying its changes in order.
 pub fn Layer.of(name: Name, take changes: List<Change<K, V>>) -> Layer<K, V, Name>
     fails Mistake<K> {
+  claim if succeeds {
+    every key: K { is_record_of(old changes, name, key, result.field(key)) }
+  }
+
   var fields = Map<K, Field<V, Name>>()
-  for change in take changes {
+  for at, change in take changes {
+    invariant every key: K {
+      is_record_of((old changes)[..at], name, key, fields.get(key))
+    }
+
     match take change {
       :set(key, value) => {
         if key.merge_rule() is :append { fail Mistake.needs_append(key) }
@@ -214,8 +222,8 @@ fn merge_field<K: FieldKey, V: Owned + Copy, Name: Owned + Copy, E>(
 
 // The claims above are written in terms of these definitions, which are never compiled.
 
-// A field has the kind of value that its rule calls for, and contributors exactly if it has a
-// value.
+// A field has the kind of value that its rule calls for. It has contributors if it has a value, and
+// otherwise names the layer that unset it.
 spec fn is_sound<V: Owned + Copy, Name: Owned + Copy>(rule: Rule, field: Field<V, Name>) -> Bool {
   match field.value {
     none => field.contributors.size == 0 and field.unset_by is not none
@@ -225,6 +233,25 @@ spec fn is_sound<V: Owned + Copy, Name: Owned + Copy>(rule: Rule, field: Field<V
   }
 }
 
+// A new layer has just the fields that its changes mention. It names itself once for each that has
+// a value, and remembers each that it unset.
+spec fn is_record_of<K: FieldKey, V: Owned + Copy, Name: Owned + Copy>(
+  changes: [Change<K, V>],
+  name: Name,
+  key: K,
+  found: Field<V, Name>?,
+) -> Bool {
+  is_given =
+    changes.any(change => change is :set(changed, _) | :append(changed, _) and changed == key)
+  is_unset = changes.any(change => change is :unset(changed) and changed == key)
+  field = found else return not is_given and not is_unset
+
+  (is_given or is_unset)
+    and (field.value is none or identical(field.contributors, [name]))
+    and if is_unset { identical(field.unset_by, some(name)) } else { field.unset_by is none }
+}
+
+// What merging does to one field, where none stands for a field that isn't mentioned.
 spec fn is_merge_of<K: FieldKey, V: Owned + Copy, Name: Owned + Copy, E>(
   key: K,
   earlier: Field<V, Name>?,
@@ -268,6 +295,7 @@ spec fn first_visible<K: FieldKey, V: Owned + Copy, Name: Owned + Copy>(
   first_visible(stack[..stack.size - 1], key)
 }
 
+// A field's contributors, and its items if it's a list, are those of the visible layers in order.
 spec fn is_made_from<K: FieldKey, V: Owned + Copy, Name: Owned + Copy>(
   key: K,
   visible: [Layer<K, V, Name>],

@@ -1,6 +1,6 @@
 // Compares the package, as a user sees it, with a slow model that's written from the spec. The
 // model never merges. It reads one field's history backward, and stops at what hides the rest.
-import layers { Change, Field, FieldKey, Layer, Rule, merge, merge_all }
+import layers { Change, Field, FieldKey, Layer, Mistake, Rule, merge, merge_all }
 
 // There are few keys, so that layers often overlap. Two are combined, each in its own way.
 table Key  | rule: Rule {
@@ -124,4 +124,42 @@ test "the empty layer changes nothing on either side" (plans: List<Plan>) {
   merged = merge_all(build(plans), combine)
   expect_model(merge(Layer.empty(), merged, combine), plans)
   expect_model(merge(merged, Layer.empty(), combine), plans)
+}
+
+// Whether a field already has a value is decided by the last change to it.
+fn expected_mistake(before: [Change<Key, Text>], change: Change<Key, Text>) -> Mistake<Key>? {
+  match change {
+    :set(:appended, _) => :needs_append(:appended)
+    :set(key, _) if key is :joined | :dashed => {
+      previous = before.last_where(other => other is :set(same, _) | :unset(same) and same == key)
+      if previous is some(:set(_, _)) { :set_twice(key) } else { none }
+    }
+    :append(key, _) if key is not :appended => :needs_set(key)
+    else => none
+  }
+}
+
+fn refusal_of(changes: List<Change<Key, Text>>) -> Mistake<Key>? {
+  _ = Layer.of(7, changes) catch mistake { return mistake }
+  none
+}
+
+test "a layer acts like a stack with one layer for each change" (offered: List<Change<Key, Text>>) {
+  var changes = List<Change<Key, Text>>(), stack = List<Layer<Key, Text, Int>>()
+  for change in offered {
+    if expected_mistake(changes, change) is some(mistake) {
+      expect refusal_of(changes + [change]) == mistake
+    } else {
+      changes.push(change)
+      stack.push(Layer.of(7, [change]))
+    }
+  }
+
+  layer = Layer.of(7, changes)
+  merged = merge_all(stack, combine)
+  expect layer.keys() == merged.keys()
+  for key in merged.keys() {
+    field = try merged.field(key)
+    expect layer.field(key) == Field { ..field, contributors: field.contributors.first_items(1) }
+  }
 }
