@@ -99,6 +99,11 @@ pub fn Layer.field(self, key: K) -> read Field<V, Name>? {
 pub fn Layer.value(self, key: K) -> read V? {
   from self
   require key.merge_rule() is not :append
+  claim if @field(key)?.value is some(:single(value)) {
+    identical(result, some(value))
+  } else {
+    result is none
+  }
 
   field = try @fields.get(key)
   if field.value is some(:single(value)) { value } else { none }
@@ -108,6 +113,11 @@ pub fn Layer.value(self, key: K) -> read V? {
 pub fn Layer.items(self, key: K) -> [V]? {
   from self
   require key.merge_rule() is :append
+  claim if @field(key)?.value is some(:list(items)) {
+    identical(result, some(items))
+  } else {
+    result is none
+  }
 
   field = try @fields.get(key)
   if field.value is some(:list(items)) { items[..] } else { none }
@@ -116,6 +126,7 @@ pub fn Layer.items(self, key: K) -> [V]? {
 // The layers that the field's value came from, earliest first. There are none if it has no value.
 pub fn Layer.contributors(self, key: K) -> [Name] {
   from self
+  claim identical(result, @field(key)?.contributors else [])
 
   field = @fields.get(key) else return []
   field.contributors
@@ -124,6 +135,7 @@ pub fn Layer.contributors(self, key: K) -> [Name] {
 // The last layer that unset the field, whether or not it has been refilled since.
 pub fn Layer.unset_by(self, key: K) -> read Name? {
   from self
+  claim identical(result, @field(key)?.unset_by)
 
   field = try @fields.get(key)
   try field.unset_by
