@@ -1,2 +1,79 @@
 # layers
-Merges layers of partial values, such as defaults and overrides, and records which layers contributed to each field. SPEC.md says what it's for.
+Merges layers of partial values, such as defaults, a project file and flags, later over earlier. Each field is replaced, appended to or combined, any layer can unset it, and the result says which layers it came from. You bring the types for keys, values and layer names.
+
+Add it to a Stet project with `stet add DIR local/layers`, where DIR is this folder.
+
+```stet
+import local/layers { FieldKey, Layer, Rule, merge_all }
+
+type Term = unit_price | fees | discount
+
+Term is FieldKey {
+  fn merge_rule(self) -> Rule {
+    match self {
+      :unit_price => :replace
+      :fees => :append
+      :discount => :combine
+    }
+  }
+}
+
+type Terms = Layer<Term, Int, Text>  // The types of its keys, values and layer names.
+
+fn main() {
+  standard = Terms.of("standard", [:set(:unit_price, 900), :append(:fees, [50]), :set(:discount, 5)])
+  regional = Terms.of("regional", [:set(:unit_price, 850), :append(:fees, [20])])
+  customer = Terms.of("customer", [:unset(:fees), :set(:discount, 10)])
+  terms = merge_all([standard, regional, customer], (_key, earlier, later) => earlier + later)
+
+  if terms.value(:discount) is some(discount) {
+    Console.print("{discount} off, from {terms.contributors(:discount).join(" and ")}")
+  }
+
+  if terms.items(:fees) is none and terms.unset_by(:fees) is some(name) {
+    Console.print("fees waived by {name}")
+  }
+}
+```
+This prints `15 off, from standard and customer` and `fees waived by customer`. demo/main.stet is a longer program, whose values are of several kinds.
+
+## Rules
+Your key type gives each field its rule, so layers can't disagree about it. If the rules are only known at run time, put the rule in the key, as test/large.stet does.
+
+| Rule | A layer says | The merged field has | Its contributors are |
+|-|-|-|-|
+| `:replace` | `:set(key, value)` | the last value | the last layer to set it |
+| `:append` | `:append(key, items)` | the lists, joined in order | each layer that gave a list |
+| `:combine` | `:set(key, value)` | the values, combined in order | each layer that gave a value |
+
+`:unset(key)` discards the value and the contributors beneath it. A merged layer remembers the unset even after the field is refilled, so you can merge any run of adjacent layers ahead of time, and stack the result like any other layer.
+
+## Calls
+| Call | What it does |
+|-|-|
+| `Layer.of(name, changes)` | Builds a layer, applying its changes in order. It fails with a `Mistake` if a change doesn't suit its field's rule, or if a combined field is set twice with no unset between. |
+| `Layer.empty()` | Returns the layer that says nothing. |
+| `merge(earlier, later, combine)` | Merges two layers. |
+| `merge_all(stack, combine)` | Merges a list of layers, earliest first. |
+| `value(key)` | Returns a replaced or combined field's value, or none. It panics if the rule is `:append`. |
+| `items(key)` | Returns an appended field's list, or none. It panics if the rule is anything else. |
+| `contributors(key)` | Names the layers that the value came from, earliest first. |
+| `unset_by(key)` | Names the last layer that unset the field, even if it has been refilled. |
+| `field(key)` | Returns all of those in one record, for any rule, or none if no layer mentioned the field. |
+| `keys()` | Lists the fields that were mentioned, including unset ones, in order of first mention. |
+
+`combine(key, earlier, later)` is only called for combined fields. It's up to you to keep it associative for each key, and to pass the same one to every merge. Adding floats isn't associative. If it fails, the merge fails with it, even where a later layer would have unset that field.
+
+`merge_all` takes time in proportion to what the layers hold, plus your `combine` calls.
+
+## What's proved
+These hold for any types and rules, in calls that succeed.
+- A merge replaces, appends or combines each field as its rule says, later over earlier, and leaves alone a field that only one side mentions.
+- Merging is associative in its values, contributors and unsets, given an associative `combine` that can't fail.
+- The empty layer changes no field, on either side.
+- Nothing beneath an unset comes back, even if the field is refilled and those layers are merged first.
+- A merged stack names, in order, the contributors from the last layer that unset or replaced the field onward, and no others. An appended field has exactly those layers' items.
+- A new layer has just the fields that its changes mention, names itself once for each that has a value, and remembers each unset.
+- `value`, `items`, `contributors` and `unset_by` agree with `field`.
+
+The rest is only tested, mostly against a slow model: the values that `Layer.of` stores and the changes that it refuses, a whole stack's replaced and combined values, the order of `keys`, and that merges finish without panicking. A script merges a million layers, and three layers of a million fields.
