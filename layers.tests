@@ -1,3 +1,7 @@
+import runtime
+import sim
+import tasks
+
 table Setting | rule: Rule {
   color       | :replace
   paths       | :append
@@ -60,8 +64,38 @@ test "a change that doesn't suit its field's rule is refused" {
 
 expect Settings.of("file", []) == Settings.empty()
 
-expect "{Mistake.needs_set(Setting.color)}"
-  == "color isn't a list, so it's set and can't be appended to"
+test "each mistake names its key, and says what's wrong" {
+  expect "{Mistake.needs_set(Setting.color)}"
+    == "color isn't a list, so it's set and can't be appended to"
+  expect "{Mistake.needs_append(Setting.paths)}"
+    == "paths is a list, so it's appended to and can't be set"
+  expect "{Mistake.set_twice(Setting.prefix)}"
+    == "prefix is combined, so one layer can give it only one value"
+}
+
+// If these returned none, a caller who used the wrong reader would take the field to be unset.
+test "reading a list field as one value panics, whether or not it has a list" {
+  layer = each(filled("a"), cleared("a"), Settings.empty())
+  sim.allow_panics(1)
+  expect tasks.isolated(() => layer.value(:paths) is none) fails tasks.StopReport {
+    reason: :panic,
+    ..,
+  }
+
+  expect runtime.last_stop()?.kind == "Requires"
+}
+
+test "reading any other field as a list panics too" {
+  layer = each(filled("a"), cleared("a"), Settings.empty())
+  key = each(Setting.color, Setting.prefix)
+  sim.allow_panics(1)
+  expect tasks.isolated(() => layer.items(key) is none) fails tasks.StopReport {
+    reason: :panic,
+    ..,
+  }
+
+  expect runtime.last_stop()?.kind == "Requires"
+}
 
 // This is associative but not commutative, so values that are combined out of order show.
 fn join(_key: Setting, earlier: Text, later: Text) -> Text { earlier + later }
@@ -128,3 +162,28 @@ test "a stack is merged from first to last" {
 }
 
 expect merge_all(List<Settings>(), join) == Settings.empty()
+
+data TooLong { text: Text }
+
+// Like a sum that overflows, this agrees with an associative function wherever it succeeds.
+fn join_two(_key: Setting, earlier: Text, later: Text) -> Text {
+  text = earlier + later
+  if text.size > 2 { fail TooLong { text } }
+  text
+}
+
+test "a stack fails with the first failure to combine" {
+  stack = [filled("a"), filled("b"), filled("c"), filled("d")]
+  expect merge_all(stack[..2], join_two).value(:prefix) == "ab"
+  expect merge_all(stack, join_two) fails TooLong { text: "abc" }
+}
+
+test "whether a merge fails can depend on which layers are merged first" {
+  (a, b, c, d) = (filled("a"), filled("b"), filled("c"), cleared("d"))
+  expect merge_all([a, b, c, d], join_two) fails TooLong { text: "abc" }
+
+  // Here the unset discards c's value before it meets the others.
+  merged = merge_all([a, b, merge(c, d, join_two)], join_two)
+  expect merged == merge_all([a, b, c, d], join)
+  expect merged.field(:prefix) == Field { unset_by: "d" }
+}

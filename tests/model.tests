@@ -126,6 +126,39 @@ test "the empty layer changes nothing on either side" (plans: List<Plan>) {
   expect_model(merge(merged, Layer.empty(), combine), plans)
 }
 
+data Refused { key: Key, earlier: Text }
+
+// Combining fails whenever it's given one chosen layer's value.
+fn combine_except(name: Int, key: Key, earlier: Text, later: Text) -> Text {
+  if later == value_from(name) { fail Refused { key, earlier } }
+  combine(key, earlier, later)
+}
+
+// That layer's value is combined if there's one beneath it, whatever the layers above it say.
+fn expected_refusal(plans: [Plan], name: Int) -> Refused? {
+  for key in [Key.joined, :dashed] {
+    if plans[name][Int(key)] is :give
+        and expected_field(plans[..name], key)?.value is some(:single(earlier)) {
+      return Refused { key, earlier }
+    }
+  }
+
+  none
+}
+
+test "a stack fails just when combining does, and with its failure" (plans: List<Plan>) {
+  stack = build(plans)
+  for name in 0..plans.size {
+    merged = merge_all(stack, (key, a, b) => combine_except(name, key, a, b)) catch refusal {
+      expect refusal == expected_refusal(plans, name)
+      continue
+    }
+
+    expect expected_refusal(plans, name) is none
+    expect_model(merged, plans)
+  }
+}
+
 // Whether a field already has a value is decided by the last change to it.
 fn expected_mistake(before: [Change<Key, Text>], change: Change<Key, Text>) -> Mistake<Key>? {
   match change {
