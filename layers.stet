@@ -142,7 +142,12 @@ pub fn Layer.unset_by(self, key: K) -> read Name? {
 }
 
 // Every field that has been mentioned, even if only to unset it, in order of first mention.
-pub fn Layer.keys(self) -> List<K> { @fields.keys() }
+pub fn Layer.keys(self) -> List<K> {
+  claim every key: K { result.has(key) == (@field(key) is not none) }
+  claim result.all_distinct(key => key)
+
+  @fields.keys()
+}
 
 // Merges `later` over `earlier`. Where both have a value for a combined field, it calls
 // `combine(key, earlier_value, later_value)`, which has to be associative for each key, and the
@@ -157,6 +162,20 @@ pub fn merge<K: FieldKey, V: Owned + Copy, Name: Owned + Copy, E>(
       is_merge_of(key, earlier.field(key), later.field(key), result.field(key), combine)
     }
   }
+
+  // It fails just when a pair of values can't be combined, and then with that failure.
+  claim fails == any key: K {
+    failure_of(key, earlier.field(key), later.field(key), combine) is not none
+  }
+
+  claim if fails problem {
+    any key: K {
+      identical(failure_of(key, earlier.field(key), later.field(key), combine), some(problem))
+    }
+  }
+
+  claim never panics
+  claim terminates
 
   var fields = take earlier.fields
   for key, field in later.fields {
@@ -289,6 +308,25 @@ spec fn is_merge_of<K: FieldKey, V: Owned + Copy, Name: Owned + Copy, E>(
         combine(key, first, second) returns expected and identical(both, expected)
       else => false
     }
+}
+
+// How `combine` fails on the values that a merge has to combine, or none if there aren't two or it
+// succeeds.
+spec fn failure_of<K: FieldKey, V: Owned + Copy, Name: Owned + Copy, E>(
+  key: K,
+  earlier: Field<V, Name>?,
+  later: Field<V, Name>?,
+  combine: pure fn(K, V, V) -> V fails E,
+) -> E? {
+  if key.merge_rule() is :combine
+      and later?.unset_by is none
+      and earlier?.value is some(:single(first))
+      and later?.value is some(:single(second))
+      and combine(key, first, second) fails problem {
+    return problem
+  }
+
+  none
 }
 
 // The position of the last layer that unsets or replaces a field, or 0 if none does.
