@@ -55,11 +55,28 @@ pub fn Layer.of(name: Name, take changes: List<Change<K, V>>) -> Layer<K, V, Nam
     every key: K { is_record_of(old changes, name, key, result.field(key)) }
   }
 
+  claim if succeeds {
+    every key: K { has_values_given(old changes, key, result.field(key)) }
+  }
+
+  // It fails just when some change is a mistake, and then reports the first.
+  claim if first_mistake(old changes) is some(mistake) {
+    fails problem and identical(problem, mistake)
+  } else {
+    succeeds
+  }
+
+  claim never panics
+  claim terminates
+
   var fields = Map<K, Field<V, Name>>()
   for at, change in take changes {
     invariant every key: K {
       is_record_of((old changes)[..at], name, key, fields.get(key))
     }
+
+    invariant every key: K { has_values_given((old changes)[..at], key, fields.get(key)) }
+    invariant first_mistake((old changes)[..at]) is none
 
     match take change {
       :set(key, value) => {
@@ -262,6 +279,66 @@ spec fn is_sound<V: Owned + Copy, Name: Owned + Copy>(rule: Rule, field: Field<V
     some(:single(_)) => (rule is :replace and field.contributors.size == 1)
       or (rule is :combine and field.contributors.size > 0)
   }
+}
+
+// The values that a field holds, whether it has none, one or a list.
+spec fn values_in<V: Owned + Copy, Name: Owned + Copy>(field: Field<V, Name>?) -> [V] {
+  match field?.value {
+    none => []
+    some(:single(value)) => [value]
+    some(:list(items)) => items
+  }
+}
+
+spec fn key_of<K: FieldKey, V: Owned + Copy>(change: Change<K, V>) -> K {
+  match change {
+    :set(key, _) | :append(key, _) | :unset(key) => key
+  }
+}
+
+// Whether the last change to a field gives it a value.
+spec fn is_filled<K: FieldKey, V: Owned + Copy>(changes: [Change<K, V>], key: K) -> Bool {
+  last = changes.last() else return false
+  if key_of(last) == key {
+    last is not :unset(_)
+  } else {
+    is_filled(changes[..changes.size - 1], key)
+  }
+}
+
+// The value that a field was last set to, or the items that were appended since it was last unset.
+spec fn values_given<K: FieldKey, V: Owned + Copy>(changes: [Change<K, V>], key: K) -> [V] {
+  last = changes.last() else return []
+  before = values_given(changes[..changes.size - 1], key)
+  if key_of(last) != key { return before }
+  match last {
+    :set(_, value) => [value]
+    :append(_, items) => before + items
+    :unset(_) => []
+  }
+}
+
+// Why the first bad change is refused, or none if they're all good.
+spec fn first_mistake<K: FieldKey, V: Owned + Copy>(changes: [Change<K, V>]) -> Mistake<K>? {
+  last = changes.last() else return none
+  before = changes[..changes.size - 1]
+  if first_mistake(before) is some(mistake) { return mistake }
+  match last {
+    :set(key, _) if key.merge_rule() is :append => :needs_append(key)
+    :set(key, _) if key.merge_rule() is :combine and is_filled(before, key) => :set_twice(key)
+    :append(key, _) if key.merge_rule() is not :append => :needs_set(key)
+    else => none
+  }
+}
+
+// A new layer's field has a value if its last change gives it one, and holds just what was given.
+spec fn has_values_given<K: FieldKey, V: Owned + Copy, Name: Owned + Copy>(
+  changes: [Change<K, V>],
+  key: K,
+  found: Field<V, Name>?,
+) -> Bool {
+  (found?.value is not none) == is_filled(changes, key)
+    and identical(values_in(found), values_given(changes, key))
 }
 
 // A new layer has just the fields that its changes mention. It names itself once for each that has
