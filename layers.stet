@@ -66,9 +66,6 @@ pub fn Layer.of(name: Name, take changes: List<Change<K, V>>) -> Layer<K, V, Nam
     succeeds
   }
 
-  claim never panics
-  claim terminates
-
   var fields = Map<K, Field<V, Name>>()
   for at, change in take changes {
     invariant every key: K {
@@ -190,9 +187,6 @@ pub fn merge<K: FieldKey, V: Owned + Copy, Name: Owned + Copy, E>(
       identical(failure_of(key, earlier.field(key), later.field(key), combine), some(problem))
     }
   }
-
-  claim never panics
-  claim terminates
 
   var fields = take earlier.fields
   for key, field in later.fields {

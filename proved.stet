@@ -1,6 +1,6 @@
 // The laws that relate several merges. This file is only here for its proofs, and the package's
 // users can't import it.
-import ./layers { FieldKey, Layer, merge }
+import ./layers { Change, FieldKey, Layer, merge, merge_all }
 
 pub proof fn merging_is_associative<K: FieldKey, V: Owned + Copy, Name: Owned + Copy>(
   a: Layer<K, V, Name>,
@@ -50,4 +50,37 @@ pub proof fn unset_values_never_return<K: FieldKey, V: Owned + Copy, Name: Owned
       and merge(beneath, upper, combine) returns merged {
     merged.unset_by(key) is not none and identical(merged.field(key), upper.field(key))
   }
+}
+
+// Every call returns or fails, as long as the user's own functions do. These claims aren't on the
+// calls themselves, where they'd be false in any program whose `combine` can overflow.
+pub fn building_always_ends<K: FieldKey, V: Owned + Copy, Name: Owned + Copy>(
+  name: Name,
+  take changes: List<Change<K, V>>,
+) -> Layer<K, V, Name> {
+  claim never panics
+  claim terminates
+
+  Layer.of(name, changes)
+}
+
+pub fn merging_always_ends<K: FieldKey, V: Owned + Copy, Name: Owned + Copy, E>(
+  take earlier: Layer<K, V, Name>,
+  later: Layer<K, V, Name>,
+  combine: pure fn(K, V, V) -> V fails E,
+) -> Layer<K, V, Name> fails E {
+  claim never panics
+  claim terminates
+
+  merge(earlier, later, combine)
+}
+
+pub fn stacking_always_ends<K: FieldKey, V: Owned + Copy, Name: Owned + Copy, E>(
+  stack: [Layer<K, V, Name>],
+  combine: pure fn(K, V, V) -> V fails E,
+) -> Layer<K, V, Name> fails E {
+  claim never panics
+  claim terminates
+
+  merge_all(stack, combine)
 }
