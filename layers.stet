@@ -223,11 +223,29 @@ pub fn merge_all<K: FieldKey, V: Owned + Copy, Name: Owned + Copy, E>(
     }
   }
 
+  // Any other field has those layers' values, combined in order. A replaced field has at most one.
+  claim if succeeds {
+    every key: K {
+      has_value_from(key, stack[first_visible(stack, key)..], result, combine)
+    }
+  }
+
+  // It has just the fields that some layer mentions, and remembers the last unset of each.
+  claim if succeeds {
+    every key: K { remembers(key, stack, result) }
+  }
+
   var merged = Layer<K, V, Name>.empty()
   for at, layer in stack {
     invariant every key: K {
       is_made_from(key, stack[first_visible(stack[..at], key)..at], merged)
     }
+
+    invariant every key: K {
+      has_value_from(key, stack[first_visible(stack[..at], key)..at], merged, combine)
+    }
+
+    invariant every key: K { remembers(key, stack[..at], merged) }
 
     merged = merge(merged, layer, combine)
   }
@@ -425,4 +443,45 @@ spec fn is_made_from<K: FieldKey, V: Owned + Copy, Name: Owned + Copy>(
   identical(merged.contributors(key), visible.flat_map(layer => layer.contributors(key)))
     and (key.merge_rule() is not :append
       or identical(merged.items(key) else [], visible.flat_map(layer => layer.items(key) else [])))
+}
+
+// The values that some layers give a field, combined from first to last, or none if they give none.
+spec fn combined_value<K: FieldKey, V: Owned + Copy, Name: Owned + Copy, E>(
+  key: K,
+  visible: [Layer<K, V, Name>],
+  combine: pure fn(K, V, V) -> V fails E,
+) -> V? fails E {
+  last = visible.last() else return none
+  before = combined_value(key, visible[..visible.size - 1], combine)
+  some(:single(later)) = last.field(key)?.value else return before
+  if before is some(earlier) { combine(key, earlier, later) } else { later }
+}
+
+spec fn has_value_from<K: FieldKey, V: Owned + Copy, Name: Owned + Copy, E>(
+  key: K,
+  visible: [Layer<K, V, Name>],
+  merged: Layer<K, V, Name>,
+  combine: pure fn(K, V, V) -> V fails E,
+) -> Bool {
+  key.merge_rule() is :append
+    or (combined_value(key, visible, combine) returns expected
+      and identical(merged.value(key), expected))
+}
+
+// The last of a stack's layers to unset a field.
+spec fn last_unset<K: FieldKey, V: Owned + Copy, Name: Owned + Copy>(
+  stack: [Layer<K, V, Name>],
+  key: K,
+) -> Name? {
+  last = stack.last() else return none
+  last.unset_by(key) else last_unset(stack[..stack.size - 1], key)
+}
+
+spec fn remembers<K: FieldKey, V: Owned + Copy, Name: Owned + Copy>(
+  key: K,
+  stack: [Layer<K, V, Name>],
+  merged: Layer<K, V, Name>,
+) -> Bool {
+  (merged.field(key) is not none) == stack.any(layer => layer.field(key) is not none)
+    and identical(merged.unset_by(key), last_unset(stack, key))
 }
