@@ -235,6 +235,20 @@ pub fn merge_all<K: FieldKey, V: Owned + Copy, Name: Owned + Copy, E>(
     every key: K { remembers(key, stack, result) }
   }
 
+  // It's the layers merged one at a time, and it fails just when one of those merges would.
+  claim if succeeds {
+    every key: K {
+      stacked(key, stack, combine) returns expected
+        and identical(summary(result.field(key)), expected)
+    }
+  }
+
+  claim if fails problem {
+    any key: K {
+      stacked(key, stack, combine) fails cause and identical(cause, problem)
+    }
+  }
+
   var merged = Layer<K, V, Name>.empty()
   for at, layer in stack {
     invariant every key: K {
@@ -246,6 +260,18 @@ pub fn merge_all<K: FieldKey, V: Owned + Copy, Name: Owned + Copy, E>(
     }
 
     invariant every key: K { remembers(key, stack[..at], merged) }
+    invariant every key: K {
+      stacked(key, stack[..at], combine) returns expected
+        and identical(summary(merged.field(key)), expected)
+    }
+
+    prove every key: K {
+      if failure_of(key, merged.field(key), layer.field(key), combine) is some(problem) {
+        stacked(key, stack, combine) fails cause and identical(cause, problem)
+      }
+    } by {
+      failure_stands(key, stack, at + 1, combine)
+    }
 
     merged = merge(merged, layer, combine)
   }
@@ -484,4 +510,74 @@ spec fn remembers<K: FieldKey, V: Owned + Copy, Name: Owned + Copy>(
 ) -> Bool {
   (merged.field(key) is not none) == stack.any(layer => layer.field(key) is not none)
     and identical(merged.unset_by(key), last_unset(stack, key))
+}
+
+// A field in a form that proofs can build, with no limit on its lists. The default is a field that
+// nobody has mentioned.
+internal spec data Summary<V, Name> {
+  value: V? = none,
+  items: [V] = [],
+  contributors: [Name] = [],
+  unset_by: Name? = none,
+}
+
+internal spec fn summary<V: Owned + Copy, Name: Owned + Copy>(
+  found: Field<V, Name>?,
+) -> Summary<V, Name> {
+  field = found else return Summary {}
+  Summary {
+    value: if field.value is some(:single(value)) { value } else { none },
+    items: if field.value is some(:list(items)) { items } else { [] },
+    contributors: field.contributors,
+    unset_by: field.unset_by,
+  }
+}
+
+// What merging does to one field's summary.
+internal spec fn overlaid<K: FieldKey, V: Owned + Copy, Name: Owned + Copy, E>(
+  key: K,
+  below: Summary<V, Name>,
+  above: Summary<V, Name>,
+  combine: pure fn(K, V, V) -> V fails E,
+) -> Summary<V, Name> fails E {
+  if above.unset_by is not none { return above }
+  if key.merge_rule() is :replace and above.value is not none {
+    return Summary { ..above, unset_by: below.unset_by }
+  }
+
+  Summary {
+    value: if below.value is some(first) and above.value is some(second) {
+      some(combine(key, first, second))
+    } else {
+      above.value else below.value
+    },
+    items: below.items + above.items,
+    contributors: below.contributors + above.contributors,
+    unset_by: below.unset_by,
+  }
+}
+
+// One field of a stack, with each layer laid over those before it.
+internal spec fn stacked<K: FieldKey, V: Owned + Copy, Name: Owned + Copy, E>(
+  key: K,
+  stack: [Layer<K, V, Name>],
+  combine: pure fn(K, V, V) -> V fails E,
+) -> Summary<V, Name> fails E {
+  last = stack.last() else return Summary {}
+  overlaid(key, stacked(key, stack[..stack.size - 1], combine), summary(last.field(key)), combine)
+}
+
+// Once the start of a stack has failed, no later layer changes that.
+proof fn failure_stands<K: FieldKey, V: Owned + Copy, Name: Owned + Copy, E>(
+  key: K,
+  stack: [Layer<K, V, Name>],
+  end: Int,
+  combine: pure fn(K, V, V) -> V fails E,
+) {
+  require 0 <= end <= stack.size
+  claim if stacked(key, stack[..end], combine) fails problem {
+    stacked(key, stack, combine) fails cause and identical(cause, problem)
+  }
+
+  if end < stack.size { failure_stands(key, stack[..stack.size - 1], end, combine) }
 }
