@@ -1,6 +1,8 @@
 // The laws that relate several merges. This file is only here for its proofs, and the package's
 // users can't import it.
-import ./layers { Change, FieldKey, Layer, merge, merge_all }
+import ./layers { Change, FieldKey, Layer, Summary, merge, merge_all, overlaid, stacked, summary }
+
+part proofs/stacks
 
 pub proof fn merging_is_associative<K: FieldKey, V: Owned + Copy, Name: Owned + Copy>(
   a: Layer<K, V, Name>,
@@ -18,6 +20,35 @@ pub proof fn merging_is_associative<K: FieldKey, V: Owned + Copy, Name: Owned + 
       and merge(ab, c, combine) returns left
       and merge(a, bc, combine) returns right {
     identical(left.field(key), right.field(key))
+  }
+}
+
+// The spec's law: any run of adjacent layers, even an empty one, can be merged ahead of time.
+pub proof fn any_run_can_be_merged_first<K: FieldKey, V: Owned + Copy, Name: Owned + Copy, E>(
+  stack: [Layer<K, V, Name>],
+  start: Int,
+  end: Int,
+  key: K,
+  combine: pure fn(K, V, V) -> V fails E,
+  total: pure fn(K, V, V) -> V,
+) {
+  require 0 <= start <= end <= stack.size < Size.max_items()
+  require is_associative(key, total), agrees_with(key, combine, total)
+
+  claim if merge_all(stack, combine) returns whole
+      and merge_all(stack[start..end], combine) returns run
+      and merge_all(stack[..start] + [run] + stack[end..], combine) returns grouped {
+    identical(grouped.field(key), whole.field(key))
+  }
+
+  if merge_all(stack, combine) returns whole
+      and merge_all(stack[start..end], combine) returns run
+      and merge_all(stack[..start] + [run] + stack[end..], combine) returns grouped {
+    stack_agrees(key, stack, combine, total)
+    stack_agrees(key, stack[start..end], combine, total)
+    stack_agrees(key, stack[..start] + [run] + stack[end..], combine, total)
+    run_is_replaceable(key, stack, start, end, run, total)
+    summary_says_all(key, grouped, whole)
   }
 }
 
@@ -83,4 +114,21 @@ pub fn stacking_always_ends<K: FieldKey, V: Owned + Copy, Name: Owned + Copy, E>
   claim terminates
 
   merge_all(stack, combine)
+}
+
+spec fn is_associative<K: FieldKey, V: Owned + Copy>(key: K, total: pure fn(K, V, V) -> V) -> Bool {
+  every x: V, y: V, z: V {
+    identical(total(key, total(key, x, y), z), total(key, x, total(key, y, z)))
+  }
+}
+
+// Wherever `combine` succeeds, it gives what `total` does, as a checked sum does a wrapping one.
+spec fn agrees_with<K: FieldKey, V: Owned + Copy, E>(
+  key: K,
+  combine: pure fn(K, V, V) -> V fails E,
+  total: pure fn(K, V, V) -> V,
+) -> Bool {
+  every x: V, y: V {
+    if combine(key, x, y) returns both { identical(both, total(key, x, y)) }
+  }
 }

@@ -1,0 +1,92 @@
+// The lemmas behind proved.stet's laws about stacks.
+part of proved
+
+// A stack that doesn't fail has the same field under `total`, so the other lemmas needn't consider
+// failures.
+proof fn stack_agrees<K: FieldKey, V: Owned + Copy, Name: Owned + Copy, E>(
+  key: K,
+  stack: [Layer<K, V, Name>],
+  combine: pure fn(K, V, V) -> V fails E,
+  total: pure fn(K, V, V) -> V,
+) {
+  require agrees_with(key, combine, total)
+  claim if stacked(key, stack, combine) returns field {
+    identical(field, stacked(key, stack, total))
+  }
+
+  if stack.size > 0 { stack_agrees(key, stack[..stack.size - 1], combine, total) }
+}
+
+proof fn overlaying_is_associative<K: FieldKey, V: Owned + Copy, Name: Owned + Copy>(
+  key: K,
+  a: Summary<V, Name>,
+  b: Summary<V, Name>,
+  c: Summary<V, Name>,
+  total: pure fn(K, V, V) -> V,
+) {
+  require is_associative(key, total)
+  claim identical(
+    overlaid(key, overlaid(key, a, b, total), c, total),
+    overlaid(key, a, overlaid(key, b, c, total), total),
+  )
+}
+
+// A stack's field is that of its upper part, laid over that of its lower part.
+proof fn stack_splits<K: FieldKey, V: Owned + Copy, Name: Owned + Copy>(
+  key: K,
+  lower: [Layer<K, V, Name>],
+  upper: [Layer<K, V, Name>],
+  total: pure fn(K, V, V) -> V,
+) {
+  require is_associative(key, total)
+  claim identical(
+    stacked(key, lower + upper, total),
+    overlaid(key, stacked(key, lower, total), stacked(key, upper, total), total),
+  )
+
+  if upper.last() is some(last) {
+    rest = upper[..upper.size - 1]
+    stack_splits(key, lower, rest, total)
+    prove identical((lower + upper)[..lower.size + upper.size - 1], lower + rest)
+    overlaying_is_associative(
+      key,
+      stacked(key, lower, total),
+      stacked(key, rest, total),
+      summary(last.field(key)),
+      total,
+    )
+  }
+}
+
+proof fn run_is_replaceable<K: FieldKey, V: Owned + Copy, Name: Owned + Copy>(
+  key: K,
+  stack: [Layer<K, V, Name>],
+  start: Int,
+  end: Int,
+  run: Layer<K, V, Name>,
+  total: pure fn(K, V, V) -> V,
+) {
+  require 0 <= start <= end <= stack.size, is_associative(key, total)
+  require identical(summary(run.field(key)), stacked(key, stack[start..end], total))
+  claim identical(
+    stacked(key, stack[..start] + [run] + stack[end..], total),
+    stacked(key, stack, total),
+  )
+
+  stack_splits(key, stack[..start], stack[start..end], total)
+  prove identical(stack[..start] + stack[start..end], stack[..end])
+  prove identical(stacked(key, stack[..start] + [run], total), stacked(key, stack[..end], total))
+  stack_splits(key, stack[..start] + [run], stack[end..], total)
+  stack_splits(key, stack[..end], stack[end..], total)
+  prove identical(stack[..end] + stack[end..], stack)
+}
+
+// A field has the kind of value that its rule calls for, so its summary loses nothing.
+proof fn summary_says_all<K: FieldKey, V: Owned + Copy, Name: Owned + Copy>(
+  key: K,
+  a: Layer<K, V, Name>,
+  b: Layer<K, V, Name>,
+) {
+  require identical(summary(a.field(key)), summary(b.field(key)))
+  claim identical(a.field(key), b.field(key))
+}
