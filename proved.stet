@@ -52,10 +52,76 @@ pub proof fn any_run_can_be_merged_first<K: FieldKey, V: Owned + Copy, Name: Own
   }
 }
 
-pub proof fn empty_layer_changes_nothing<K: FieldKey, V: Owned + Copy, Name: Owned + Copy>(
+// Putting a layer on top of a stack is one `merge`, whatever `combine` does.
+pub proof fn stacking_is_merging<K: FieldKey, V: Owned + Copy, Name: Owned + Copy, E>(
+  stack: [Layer<K, V, Name>],
+  key: K,
+  combine: pure fn(K, V, V) -> V fails E,
+) {
+  require stack.size > 0
+
+  spec below = stack[..stack.size - 1]
+  spec top = stack[stack.size - 1]
+
+  claim if merge_all(below, combine) returns lower
+      and merge(lower, top, combine) returns merged
+      and merge_all(stack, combine) returns whole {
+    identical(merged.field(key), whole.field(key))
+  }
+
+  // If either way succeeds, the other doesn't fail.
+  claim if merge_all(below, combine) returns lower and merge_all(stack, combine) succeeds {
+    not (merge(lower, top, combine) fails _)
+  }
+
+  claim if merge_all(below, combine) returns lower and merge(lower, top, combine) succeeds {
+    not (merge_all(stack, combine) fails _)
+  }
+
+  if merge_all(below, combine) returns lower
+      and merge(lower, top, combine) returns merged
+      and merge_all(stack, combine) returns whole {
+    merge_overlays(key, lower, top, combine)
+    summary_says_all(key, merged, whole)
+  }
+}
+
+// A stack can be cut anywhere, and its two parts joined by `merge`.
+pub proof fn parts_can_be_merged<K: FieldKey, V: Owned + Copy, Name: Owned + Copy, E>(
+  stack: [Layer<K, V, Name>],
+  cut: Int,
+  key: K,
+  combine: pure fn(K, V, V) -> V fails E,
+  total: pure fn(K, V, V) -> V,
+) {
+  require 0 <= cut <= stack.size
+  require is_associative(key, total), agrees_with(key, combine, total)
+
+  claim if merge_all(stack, combine) returns whole
+      and merge_all(stack[..cut], combine) returns lower
+      and merge_all(stack[cut..], combine) returns upper
+      and merge(lower, upper, combine) returns joined {
+    identical(joined.field(key), whole.field(key))
+  }
+
+  if merge_all(stack, combine) returns whole
+      and merge_all(stack[..cut], combine) returns lower
+      and merge_all(stack[cut..], combine) returns upper
+      and merge(lower, upper, combine) returns joined {
+    stack_agrees(key, stack, combine, total)
+    stack_agrees(key, stack[..cut], combine, total)
+    stack_agrees(key, stack[cut..], combine, total)
+    stack_splits(key, stack[..cut], stack[cut..], total)
+    prove identical(stack[..cut] + stack[cut..], stack)
+    merge_overlays(key, lower, upper, combine)
+    summary_says_all(key, joined, whole)
+  }
+}
+
+pub proof fn empty_layer_changes_nothing<K: FieldKey, V: Owned + Copy, Name: Owned + Copy, E>(
   layer: Layer<K, V, Name>,
   key: K,
-  combine: pure fn(K, V, V) -> V,
+  combine: pure fn(K, V, V) -> V fails E,
 ) {
   claim if merge(Layer.empty(), layer, combine) returns merged {
     identical(merged.field(key), layer.field(key))
@@ -64,6 +130,10 @@ pub proof fn empty_layer_changes_nothing<K: FieldKey, V: Owned + Copy, Name: Own
   claim if merge(layer, Layer.empty(), combine) returns merged {
     identical(merged.field(key), layer.field(key))
   }
+
+  // These merges can't fail, even if `combine` always does.
+  claim not (merge(Layer.empty(), layer, combine) fails _)
+  claim not (merge(layer, Layer.empty(), combine) fails _)
 }
 
 // Once a layer unsets a field, nothing beneath it can be seen, whatever is merged over that layer
@@ -80,6 +150,26 @@ pub proof fn unset_values_never_return<K: FieldKey, V: Owned + Copy, Name: Owned
   claim if merge(unsetting, refilling, combine) returns upper
       and merge(beneath, upper, combine) returns merged {
     merged.unset_by(key) is not none and identical(merged.field(key), upper.field(key))
+  }
+}
+
+// Nor can it be seen in a stack of any depth: the field is the same without the layers beneath.
+pub proof fn unset_hides_the_stack_beneath<K: FieldKey, V: Owned + Copy, Name: Owned + Copy, E>(
+  stack: [Layer<K, V, Name>],
+  at: Int,
+  key: K,
+  combine: pure fn(K, V, V) -> V fails E,
+) {
+  require 0 <= at < stack.size, stack[at].unset_by(key) is not none
+
+  claim if merge_all(stack, combine) returns whole
+      and merge_all(stack[at..], combine) returns upper {
+    whole.unset_by(key) is not none and identical(whole.field(key), upper.field(key))
+  }
+
+  if merge_all(stack, combine) returns whole and merge_all(stack[at..], combine) returns upper {
+    unset_restarts(key, stack, at, combine)
+    summary_says_all(key, whole, upper)
   }
 }
 

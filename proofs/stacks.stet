@@ -90,3 +90,29 @@ proof fn summary_says_all<K: FieldKey, V: Owned + Copy, Name: Owned + Copy>(
   require identical(summary(a.field(key)), summary(b.field(key)))
   claim identical(a.field(key), b.field(key))
 }
+
+proof fn unset_restarts<K: FieldKey, V: Owned + Copy, Name: Owned + Copy, E>(
+  key: K,
+  stack: [Layer<K, V, Name>],
+  at: Int,
+  combine: pure fn(K, V, V) -> V fails E,
+) {
+  require 0 <= at < stack.size, stack[at].unset_by(key) is not none
+  claim if stacked(key, stack, combine) returns whole {
+    whole.unset_by is not none and identical(stacked(key, stack[at..], combine), whole)
+  }
+
+  if at < stack.size - 1 { unset_restarts(key, stack[..stack.size - 1], at, combine) }
+}
+
+proof fn merge_overlays<K: FieldKey, V: Owned + Copy, Name: Owned + Copy, E>(
+  key: K,
+  earlier: Layer<K, V, Name>,
+  later: Layer<K, V, Name>,
+  combine: pure fn(K, V, V) -> V fails E,
+) {
+  claim if merge(earlier, later, combine) returns merged {
+    overlaid(key, summary(earlier.field(key)), summary(later.field(key)), combine) returns both
+      and identical(summary(merged.field(key)), both)
+  }
+}
