@@ -59,6 +59,10 @@ pub fn Layer.of(name: Name, take changes: List<Change<K, V>>) -> Layer<K, V, Nam
     every key: K { has_values_given(old changes, key, result.field(key)) }
   }
 
+  claim if succeeds {
+    identical(result.keys(), first_mentions((old changes).map(key_of)))
+  }
+
   // It fails just when some change is a mistake, and then reports the first.
   claim if first_mistake(old changes) is some(mistake) {
     fails problem and identical(problem, mistake)
@@ -73,6 +77,7 @@ pub fn Layer.of(name: Name, take changes: List<Change<K, V>>) -> Layer<K, V, Nam
     }
 
     invariant every key: K { has_values_given((old changes)[..at], key, fields.get(key)) }
+    invariant identical(fields.keys(), first_mentions((old changes)[..at].map(key_of)))
     invariant first_mistake((old changes)[..at]) is none
 
     match take change {
@@ -177,6 +182,13 @@ pub fn merge<K: FieldKey, V: Owned + Copy, Name: Owned + Copy, E>(
     }
   }
 
+  claim if succeeds {
+    identical(
+      result.keys(),
+      earlier.keys() + later.keys().filter(key => earlier.field(key) is none),
+    )
+  }
+
   // It fails just when a pair of values can't be combined, and then with that failure.
   claim fails == any key: K {
     failure_of(key, earlier.field(key), later.field(key), combine) is not none
@@ -203,6 +215,12 @@ pub fn merge<K: FieldKey, V: Owned + Copy, Name: Owned + Copy, E>(
         )
       }
     }
+
+    invariant identical(
+      fields.keys(),
+      (old earlier).keys() + later.keys()[..later.fields.size - _rest.size()]
+        .filter(other => (old earlier).field(other) is none),
+    )
 
     merge_field(key, edit fields.get_or_insert(key, Field {}), field, combine)
   }
@@ -235,6 +253,8 @@ pub fn merge_all<K: FieldKey, V: Owned + Copy, Name: Owned + Copy, E>(
     every key: K { remembers(key, stack, result) }
   }
 
+  claim if succeeds { identical(result.keys(), first_mentions(all_keys(stack))) }
+
   // It's the layers merged one at a time, and it fails just when one of those merges would.
   claim if succeeds {
     every key: K {
@@ -265,6 +285,9 @@ pub fn merge_all<K: FieldKey, V: Owned + Copy, Name: Owned + Copy, E>(
         and identical(summary(merged.field(key)), expected)
     }
 
+    invariant identical(merged.keys(), first_mentions(all_keys(stack[..at])))
+
+    proof mentions_join(all_keys(stack[..at]), layer.keys(), key => merged.field(key) is none)
     prove every key: K {
       if failure_of(key, merged.field(key), layer.field(key), combine) is some(problem) {
         stacked(key, stack, combine) fails cause and identical(cause, problem)
@@ -332,6 +355,21 @@ spec fn key_of<K: FieldKey, V: Owned + Copy>(change: Change<K, V>) -> K {
   match change {
     :set(key, _) | :append(key, _) | :unset(key) => key
   }
+}
+
+// Each key once, in order of first mention.
+internal spec fn first_mentions<K: FieldKey>(keys: [K]) -> [K] {
+  claim every key: K { result.has(key) == keys.has(key) }
+
+  last = keys.last() else return []
+  before = first_mentions(keys[..keys.size - 1])
+  if before.has(last) { before } else { before + [last] }
+}
+
+internal spec fn all_keys<K: FieldKey, V: Owned + Copy, Name: Owned + Copy>(
+  stack: [Layer<K, V, Name>],
+) -> [K] {
+  stack.flat_map(layer => layer.keys())
 }
 
 // Whether the last change to a field gives it a value.
@@ -580,4 +618,14 @@ proof fn failure_stands<K: FieldKey, V: Owned + Copy, Name: Owned + Copy, E>(
   }
 
   if end < stack.size { failure_stands(key, stack[..stack.size - 1], end, combine) }
+}
+
+proof fn mentions_join<K: FieldKey>(before: [K], keys: [K], is_new: fn(K) -> Bool) {
+  require keys.all_distinct(key => key), every key: K { is_new(key) == not before.has(key) }
+  claim identical(first_mentions(before + keys), first_mentions(before) + keys.filter(is_new))
+
+  if keys.size > 0 {
+    mentions_join(before, keys[..keys.size - 1], is_new)
+    prove identical((before + keys)[..before.size + keys.size - 1], before + keys[..keys.size - 1])
+  }
 }
