@@ -1,6 +1,9 @@
 // The laws that relate several merges. This file is only here for its proofs, and the package's
 // users can't import it.
-import ./layers { Change, FieldKey, Layer, Summary, merge, merge_all, overlaid, stacked, summary }
+import ./layers {
+  Change, FieldKey, Layer, Summary, all_keys, first_mentions, merge, merge_all, overlaid, stacked,
+  summary,
+}
 
 part proofs/stacks
 
@@ -49,6 +52,26 @@ pub proof fn any_run_can_be_merged_first<K: FieldKey, V: Owned + Copy, Name: Own
     stack_agrees(key, stack[..start] + [run] + stack[end..], combine, total)
     run_is_replaceable(key, stack, start, end, run, total)
     summary_says_all(key, grouped, whole)
+  }
+}
+
+// Doing so doesn't change the order of the keys either.
+pub proof fn any_run_keeps_the_order_of_keys<K: FieldKey, V: Owned + Copy, Name: Owned + Copy, E>(
+  stack: [Layer<K, V, Name>],
+  start: Int,
+  end: Int,
+  combine: pure fn(K, V, V) -> V fails E,
+) {
+  require 0 <= start <= end <= stack.size < Size.max_items()
+
+  claim if merge_all(stack, combine) returns whole
+      and merge_all(stack[start..end], combine) returns run
+      and merge_all(stack[..start] + [run] + stack[end..], combine) returns grouped {
+    identical(grouped.keys(), whole.keys())
+  }
+
+  if merge_all(stack[start..end], combine) returns run {
+    run_keeps_mentions(stack, start, end, run)
   }
 }
 
@@ -124,11 +147,11 @@ pub proof fn empty_layer_changes_nothing<K: FieldKey, V: Owned + Copy, Name: Own
   combine: pure fn(K, V, V) -> V fails E,
 ) {
   claim if merge(Layer.empty(), layer, combine) returns merged {
-    identical(merged.field(key), layer.field(key))
+    identical(merged.field(key), layer.field(key)) and identical(merged.keys(), layer.keys())
   }
 
   claim if merge(layer, Layer.empty(), combine) returns merged {
-    identical(merged.field(key), layer.field(key))
+    identical(merged.field(key), layer.field(key)) and identical(merged.keys(), layer.keys())
   }
 
   // These merges can't fail, even if `combine` always does.

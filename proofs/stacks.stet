@@ -116,3 +116,39 @@ proof fn merge_overlays<K: FieldKey, V: Owned + Copy, Name: Owned + Copy, E>(
       and identical(summary(merged.field(key)), both)
   }
 }
+
+// Dropping the repeats from one stretch of keys doesn't move any key's first mention.
+proof fn repeats_are_ignored<K: FieldKey>(before: [K], keys: [K], after: [K]) {
+  decreases keys.size + after.size
+  claim identical(
+    first_mentions(before + first_mentions(keys) + after),
+    first_mentions(before + keys + after),
+  )
+
+  if after.size > 0 {
+    repeats_are_ignored(before, keys, after[..after.size - 1])
+  } else if keys.size > 0 {
+    repeats_are_ignored(before, keys[..keys.size - 1], after)
+  }
+}
+
+proof fn run_keeps_mentions<K: FieldKey, V: Owned + Copy, Name: Owned + Copy>(
+  stack: [Layer<K, V, Name>],
+  start: Int,
+  end: Int,
+  run: Layer<K, V, Name>,
+) {
+  require 0 <= start <= end <= stack.size
+  require identical(run.keys(), first_mentions(all_keys(stack[start..end])))
+  claim identical(
+    first_mentions(all_keys(stack[..start] + [run] + stack[end..])),
+    first_mentions(all_keys(stack)),
+  )
+
+  before = all_keys(stack[..start])
+  after = all_keys(stack[end..])
+  prove identical(stack, stack[..start] + stack[start..end] + stack[end..])
+  prove identical(all_keys(stack), before + all_keys(stack[start..end]) + after)
+  prove identical(all_keys(stack[..start] + [run] + stack[end..]), before + run.keys() + after)
+  repeats_are_ignored(before, all_keys(stack[start..end]), after)
+}
