@@ -3,6 +3,8 @@
 
 pub module
 
+part proofs/merge_all
+
 // What a later layer's value does to an earlier one's. Any field can be unset, whatever its rule.
 pub type Rule = replace | append | combine
 
@@ -257,10 +259,7 @@ pub fn merge_all<K: FieldKey, V: Owned + Copy, Name: Owned + Copy, E>(
 
   // It's the layers merged one at a time, and it fails just when one of those merges would.
   claim if succeeds {
-    every key: K {
-      stacked(key, stack, combine) returns expected
-        and identical(summary(result.field(key)), expected)
-    }
+    every key: K { is_stack_of(key, stack, result, combine) }
   }
 
   claim if fails problem {
@@ -271,32 +270,31 @@ pub fn merge_all<K: FieldKey, V: Owned + Copy, Name: Owned + Copy, E>(
 
   var merged = Layer<K, V, Name>.empty()
   for at, layer in stack {
-    invariant every key: K {
-      is_made_from(key, stack[first_visible(stack[..at], key)..at], merged)
-    }
-
-    invariant every key: K {
-      has_value_from(key, stack[first_visible(stack[..at], key)..at], merged, combine)
-    }
-
-    invariant every key: K { remembers(key, stack[..at], merged) }
-    invariant every key: K {
-      stacked(key, stack[..at], combine) returns expected
-        and identical(summary(merged.field(key)), expected)
-    }
-
+    invariant every key: K { is_stack_of(key, stack[..at], merged, combine) }
     invariant identical(merged.keys(), first_mentions(all_keys(stack[..at])))
 
-    proof mentions_join(all_keys(stack[..at]), layer.keys(), key => merged.field(key) is none)
+    proof keys_step(stack, at, merged)
     prove every key: K {
       if failure_of(key, merged.field(key), layer.field(key), combine) is some(problem) {
         stacked(key, stack, combine) fails cause and identical(cause, problem)
       }
     } by {
-      failure_stands(key, stack, at + 1, combine)
+      failure_step(key, stack, at, merged, combine)
     }
 
+    spec below = merged
     merged = merge(merged, layer, combine)
+    prove every key: K { is_stack_of(key, stack[..at + 1], merged, combine) } by {
+      success_step(key, stack, at, below, merged, combine)
+    }
+  }
+
+  prove every key: K {
+    is_made_from(key, stack[first_visible(stack, key)..], merged)
+      and has_value_from(key, stack[first_visible(stack, key)..], merged, combine)
+      and remembers(key, stack, merged)
+  } by {
+    stack_is_explained(key, stack, merged, combine)
   }
 
   merged
@@ -605,27 +603,12 @@ internal spec fn stacked<K: FieldKey, V: Owned + Copy, Name: Owned + Copy, E>(
   overlaid(key, stacked(key, stack[..stack.size - 1], combine), summary(last.field(key)), combine)
 }
 
-// Once the start of a stack has failed, no later layer changes that.
-proof fn failure_stands<K: FieldKey, V: Owned + Copy, Name: Owned + Copy, E>(
+spec fn is_stack_of<K: FieldKey, V: Owned + Copy, Name: Owned + Copy, E>(
   key: K,
   stack: [Layer<K, V, Name>],
-  end: Int,
+  merged: Layer<K, V, Name>,
   combine: pure fn(K, V, V) -> V fails E,
-) {
-  require 0 <= end <= stack.size
-  claim if stacked(key, stack[..end], combine) fails problem {
-    stacked(key, stack, combine) fails cause and identical(cause, problem)
-  }
-
-  if end < stack.size { failure_stands(key, stack[..stack.size - 1], end, combine) }
-}
-
-proof fn mentions_join<K: FieldKey>(before: [K], keys: [K], is_new: fn(K) -> Bool) {
-  require keys.all_distinct(key => key), every key: K { is_new(key) == not before.has(key) }
-  claim identical(first_mentions(before + keys), first_mentions(before) + keys.filter(is_new))
-
-  if keys.size > 0 {
-    mentions_join(before, keys[..keys.size - 1], is_new)
-    prove identical((before + keys)[..before.size + keys.size - 1], before + keys[..keys.size - 1])
-  }
+) -> Bool {
+  opaque
+  stacked(key, stack, combine) returns expected and identical(summary(merged.field(key)), expected)
 }

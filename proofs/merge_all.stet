@@ -1,0 +1,129 @@
+// The lemmas behind the claims of `merge_all`.
+part of layers
+
+// The three steps say what one pass of the loop does, where `below` is the layers before `at`.
+proof fn success_step<K: FieldKey, V: Owned + Copy, Name: Owned + Copy, E>(
+  key: K,
+  stack: [Layer<K, V, Name>],
+  at: Int,
+  below: Layer<K, V, Name>,
+  merged: Layer<K, V, Name>,
+  combine: pure fn(K, V, V) -> V fails E,
+) {
+  require 0 <= at < stack.size, is_stack_of(key, stack[..at], below, combine)
+  require is_merge_of(key, below.field(key), stack[at].field(key), merged.field(key), combine)
+  claim is_stack_of(key, stack[..at + 1], merged, combine)
+}
+
+proof fn failure_step<K: FieldKey, V: Owned + Copy, Name: Owned + Copy, E>(
+  key: K,
+  stack: [Layer<K, V, Name>],
+  at: Int,
+  below: Layer<K, V, Name>,
+  combine: pure fn(K, V, V) -> V fails E,
+) {
+  require 0 <= at < stack.size, is_stack_of(key, stack[..at], below, combine)
+  claim if failure_of(key, below.field(key), stack[at].field(key), combine) is some(problem) {
+    stacked(key, stack, combine) fails cause and identical(cause, problem)
+  }
+
+  failure_stands(key, stack, at + 1, combine)
+}
+
+proof fn keys_step<K: FieldKey, V: Owned + Copy, Name: Owned + Copy>(
+  stack: [Layer<K, V, Name>],
+  at: Int,
+  below: Layer<K, V, Name>,
+) {
+  require 0 <= at < stack.size, identical(below.keys(), first_mentions(all_keys(stack[..at])))
+  claim identical(
+    first_mentions(all_keys(stack[..at + 1])),
+    below.keys() + stack[at].keys().filter(key => below.field(key) is none),
+  )
+
+  mentions_join(all_keys(stack[..at]), stack[at].keys(), key => below.field(key) is none)
+}
+
+// Once the start of a stack has failed, no later layer changes that.
+proof fn failure_stands<K: FieldKey, V: Owned + Copy, Name: Owned + Copy, E>(
+  key: K,
+  stack: [Layer<K, V, Name>],
+  end: Int,
+  combine: pure fn(K, V, V) -> V fails E,
+) {
+  require 0 <= end <= stack.size
+  claim if stacked(key, stack[..end], combine) fails problem {
+    stacked(key, stack, combine) fails cause and identical(cause, problem)
+  }
+
+  if end < stack.size { failure_stands(key, stack[..stack.size - 1], end, combine) }
+}
+
+// A layer's keys are distinct, so each is either new or was mentioned before that layer.
+proof fn mentions_join<K: FieldKey>(before: [K], keys: [K], is_new: fn(K) -> Bool) {
+  require keys.all_distinct(key => key), every key: K { is_new(key) == not before.has(key) }
+  claim identical(first_mentions(before + keys), first_mentions(before) + keys.filter(is_new))
+
+  if keys.size > 0 {
+    mentions_join(before, keys[..keys.size - 1], is_new)
+    prove identical((before + keys)[..before.size + keys.size - 1], before + keys[..keys.size - 1])
+  }
+}
+
+// The loop only keeps track of `stacked`, and the claims about the visible layers follow from that.
+proof fn stack_is_explained<K: FieldKey, V: Owned + Copy, Name: Owned + Copy, E>(
+  key: K,
+  stack: [Layer<K, V, Name>],
+  merged: Layer<K, V, Name>,
+  combine: pure fn(K, V, V) -> V fails E,
+) {
+  require is_stack_of(key, stack, merged, combine)
+  claim is_made_from(key, stack[first_visible(stack, key)..], merged)
+  claim has_value_from(key, stack[first_visible(stack, key)..], merged, combine)
+  claim remembers(key, stack, merged)
+
+  stacked_lists(key, stack, combine)
+  stacked_value(key, stack, combine)
+  stacked_history(key, stack, combine)
+}
+
+proof fn stacked_lists<K: FieldKey, V: Owned + Copy, Name: Owned + Copy, E>(
+  key: K,
+  stack: [Layer<K, V, Name>],
+  combine: pure fn(K, V, V) -> V fails E,
+) {
+  spec visible = stack[first_visible(stack, key)..]
+  claim if stacked(key, stack, combine) returns field {
+    identical(field.contributors, visible.flat_map(layer => layer.contributors(key)))
+      and (key.merge_rule() is not :append
+        or identical(field.items, visible.flat_map(layer => layer.items(key) else [])))
+  }
+
+  if stack.size > 0 { stacked_lists(key, stack[..stack.size - 1], combine) }
+}
+
+proof fn stacked_value<K: FieldKey, V: Owned + Copy, Name: Owned + Copy, E>(
+  key: K,
+  stack: [Layer<K, V, Name>],
+  combine: pure fn(K, V, V) -> V fails E,
+) {
+  claim if stacked(key, stack, combine) returns field {
+    identical(field.value, combined_value(key, stack[first_visible(stack, key)..], combine))
+  }
+
+  if stack.size > 0 { stacked_value(key, stack[..stack.size - 1], combine) }
+}
+
+proof fn stacked_history<K: FieldKey, V: Owned + Copy, Name: Owned + Copy, E>(
+  key: K,
+  stack: [Layer<K, V, Name>],
+  combine: pure fn(K, V, V) -> V fails E,
+) {
+  claim if stacked(key, stack, combine) returns field {
+    identical(field.unset_by, last_unset(stack, key))
+      and (field.contributors.size > 0 or field.unset_by is not none)
+        == stack.any(layer => layer.field(key) is not none)
+  }
+
+  if stack.size > 0 { stacked_history(key, stack[..stack.size - 1], combine) }
+}
