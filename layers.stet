@@ -82,6 +82,10 @@ pub fn Layer.of(name: Name, take changes: List<Change<K, V>>) -> Layer<K, V, Nam
     invariant identical(fields.keys(), first_mentions((old changes)[..at].map(key_of)))
     invariant first_mistake((old changes)[..at]) is none
 
+    spec before = fields
+    spec changed = key_of(change)
+    spec expected = values_after(values_in(before.get(changed)), change)
+
     match take change {
       :set(key, value) => {
         if key.merge_rule() is :append { fail Mistake.needs_append(key) }
@@ -104,6 +108,13 @@ pub fn Layer.of(name: Name, take changes: List<Change<K, V>>) -> Layer<K, V, Nam
       }
       :unset(key) => fields[key] = Field { unset_by: name }
     }
+
+    prove every key: K {
+      key == changed or identical(fields.get(key), before.get(key))
+    }
+
+    prove identical(values_in(fields.get(changed)), expected)
+    prove identical(values_given((old changes)[..at + 1], changed), expected)
   }
 
   Layer { fields }
@@ -384,8 +395,11 @@ spec fn is_filled<K: FieldKey, V: Owned + Copy>(changes: [Change<K, V>], key: K)
 spec fn values_given<K: FieldKey, V: Owned + Copy>(changes: [Change<K, V>], key: K) -> [V] {
   last = changes.last() else return []
   before = values_given(changes[..changes.size - 1], key)
-  if key_of(last) != key { return before }
-  match last {
+  if key_of(last) == key { values_after(before, last) } else { before }
+}
+
+spec fn values_after<K: FieldKey, V: Owned + Copy>(before: [V], change: Change<K, V>) -> [V] {
+  match change {
     :set(_, value) => [value]
     :append(_, items) => before + items
     :unset(_) => []
