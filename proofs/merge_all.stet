@@ -26,8 +26,6 @@ proof fn failure_step<K: FieldKey, V: Owned + Copy, Name: Owned + Copy, E>(
   claim if failure_of(key, below.field(key), stack[at].field(key), combine) is some(problem) {
     stacked(key, stack, combine) fails cause and identical(cause, problem)
   }
-
-  failure_stands(key, stack, at + 1, combine)
 }
 
 proof fn keys_step<K: FieldKey, V: Owned + Copy, Name: Owned + Copy>(
@@ -42,21 +40,6 @@ proof fn keys_step<K: FieldKey, V: Owned + Copy, Name: Owned + Copy>(
   )
 
   mentions_join(all_keys(stack[..at]), stack[at].keys(), key => below.field(key) is none)
-}
-
-// Once the start of a stack has failed, no later layer changes that.
-proof fn failure_stands<K: FieldKey, V: Owned + Copy, Name: Owned + Copy, E>(
-  key: K,
-  stack: [Layer<K, V, Name>],
-  end: Int,
-  combine: pure fn(K, V, V) -> V fails E,
-) {
-  require 0 <= end <= stack.size
-  claim if stacked(key, stack[..end], combine) fails problem {
-    stacked(key, stack, combine) fails cause and identical(cause, problem)
-  }
-
-  if end < stack.size { failure_stands(key, stack[..stack.size - 1], end, combine) }
 }
 
 // A layer's keys are distinct, so each is either new or was mentioned before that layer.

@@ -74,11 +74,11 @@ proof fn run_is_replaceable<K: FieldKey, V: Owned + Copy, Name: Owned + Copy>(
   )
 
   stack_splits(key, stack[..start], stack[start..end], total)
-  prove identical(stack[..start] + stack[start..end], stack[..end])
   prove identical(stacked(key, stack[..start] + [run], total), stacked(key, stack[..end], total))
+
+  // Both stacks lay the same upper part over that.
   stack_splits(key, stack[..start] + [run], stack[end..], total)
   stack_splits(key, stack[..end], stack[end..], total)
-  prove identical(stack[..end] + stack[end..], stack)
 }
 
 // A field has the kind of value that its rule calls for, so its summary loses nothing.
@@ -149,6 +149,5 @@ proof fn run_keeps_mentions<K: FieldKey, V: Owned + Copy, Name: Owned + Copy>(
   after = all_keys(stack[end..])
   prove identical(stack, stack[..start] + stack[start..end] + stack[end..])
   prove identical(all_keys(stack), before + all_keys(stack[start..end]) + after)
-  prove identical(all_keys(stack[..start] + [run] + stack[end..]), before + run.keys() + after)
   repeats_are_ignored(before, all_keys(stack[start..end]), after)
 }
