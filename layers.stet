@@ -80,6 +80,9 @@ pub fn Layer.of(name: Name, take changes: List<Change<K, V>>) -> Layer<K, V, Nam
 
     invariant every key: K { has_values_given((old changes)[..at], key, fields.get(key)) }
     invariant identical(fields.keys(), first_mentions((old changes)[..at].map(key_of)))
+
+    // A list field never holds a single value, which an append would overwrite.
+    invariant every key, field in fields { is_sound(key.merge_rule(), field) }
     invariant first_mistake((old changes)[..at]) is none
 
     spec before = fields
