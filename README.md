@@ -67,13 +67,36 @@ Your key type gives each field its rule, so layers can't disagree about it. If t
 `merge_all` takes time in proportion to what the layers hold, plus your `combine` calls.
 
 ## What's proved
-These hold for any types and rules, in calls that succeed.
-- A merge replaces, appends or combines each field as its rule says, later over earlier, and leaves alone a field that only one side mentions.
-- Merging is associative in its values, contributors and unsets, given an associative `combine` that can't fail.
-- The empty layer changes no field, on either side.
-- Nothing beneath an unset comes back, even if the field is refilled and those layers are merged first.
-- A merged stack names, in order, the contributors from the last layer that unset or replaced the field onward, and no others. An appended field has exactly those layers' items.
-- A new layer has just the fields that its changes mention, names itself once for each that has a value, and remembers each unset.
-- `value`, `items`, `contributors` and `unset_by` agree with `field`.
+These hold for any types and rules. The claims are in layers.stet, and the laws about several calls are in proved.stet.
 
-The rest is only tested, mostly against a slow model: the values that `Layer.of` stores and the changes that it refuses, a whole stack's replaced and combined values, the order of `keys`, and that merges finish without panicking. A script merges a million layers, and three layers of a million fields.
+**Building a layer**
+- `Layer.of` fails just when a change doesn't suit its rule or a combined field is set twice, and it reports the first such change.
+- Otherwise the layer has just the fields that its changes mention. Each holds the last value that it was set to, or the items that were appended, since its last unset. The layer names itself once for each field that has a value, and remembers each unset.
+
+**Merging**
+- `merge` replaces, appends or combines each field as its rule says, later over earlier, and leaves alone a field that only one side mentions.
+- `merge_all` gives each field the contributors, and the items or the value, of the layers from the last one that unset or replaced it onward, in order. It has just the fields that some layer mentions, and remembers the last unset of each.
+- Both fail just when `combine` fails on two values that they have to combine, and with a failure that it gave.
+- `merge_all` gives the fields that merging its layers one at a time with `merge` does, and if either way succeeds, the other doesn't fail.
+
+**Reading**
+- `value`, `items`, `contributors` and `unset_by` agree with `field`.
+- `keys` lists just the fields that `field` finds, once each, in order of first mention.
+
+**The laws**
+- Merging any run of adjacent layers ahead of time with `merge_all` changes no value, contributor or unset, and not the order of the keys. Nor does any field change if you cut a stack in two and join the parts with `merge`, or regroup three layers.
+- The empty layer changes no field on either side, and merging with it can't fail.
+- Nothing beneath an unset comes back, in a stack of any depth, even if the field is refilled and those layers are merged first.
+- `Layer.of`, `merge` and `merge_all` always finish, and never panic.
+
+**Where the proofs stop**
+- The first law needs an associative `combine` that's the same in every merge, and nothing checks yours. If it can fail, it has to agree with some associative function wherever it succeeds, as a checked sum does with a wrapping one. The law then compares merges that succeed, since one grouping may fail where another doesn't. Regrouping three layers with `merge` alone is proved for a `combine` that can't fail.
+- The last law supposes that your `combine` and `merge_rule`, and hashing and comparing your keys, finish without a panic, and that memory doesn't run out.
+
+## What's only tested or checked
+- Calling `value` on a list field, or `items` on any other, is caught at run time, by a panic. Tests cover both.
+- If `combine` would fail on several fields, tests show that a merge reports the first that it meets. The proof allows any of them.
+- The text of each `Mistake` is only tested.
+- So is speed. A script merges a million layers, and three layers of a million fields.
+
+tests/model.tests also compares stacks, groupings and failures with a slow model that shares nothing with the claims.

@@ -112,6 +112,7 @@ pub fn Layer.of(name: Name, take changes: List<Change<K, V>>) -> Layer<K, V, Nam
       :unset(key) => fields[key] = Field { unset_by: name }
     }
 
+    // Taking the changed field apart from the others keeps the search short.
     prove every key: K {
       key == changed or identical(fields.get(key), before.get(key))
     }
@@ -547,7 +548,7 @@ spec fn has_value_from<K: FieldKey, V: Owned + Copy, Name: Owned + Copy, E>(
       and identical(merged.value(key), expected))
 }
 
-// The last of a stack's layers to unset a field.
+// The name in the last unset of a field, anywhere in a stack.
 spec fn last_unset<K: FieldKey, V: Owned + Copy, Name: Owned + Copy>(
   stack: [Layer<K, V, Name>],
   key: K,
