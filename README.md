@@ -99,4 +99,4 @@ These hold for any types and rules. The claims are in layers.stet, and the laws 
 - The text of each `Mistake` is only tested.
 - So is speed. A script merges a million layers, and three layers of a million fields.
 
-tests/model.tests also compares stacks, groupings and failures with a slow model that shares nothing with the claims.
+tests/model.tests also compares stacks, groupings and failures with a slow model, which is written separately from the claims.
