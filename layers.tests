@@ -187,3 +187,22 @@ test "whether a merge fails can depend on which layers are merged first" {
   expect merged == merge_all([a, b, c, d], join)
   expect merged.field(:prefix) == Field { unset_by: "d" }
 }
+
+// This is associative even in when it fails, which is whenever any two values differ.
+fn agree(key: Setting, earlier: Text, later: Text) -> Text {
+  if earlier != later { fail Conflict { key } }
+  later
+}
+
+test "an unset settles a conflict beneath it, whether or not it's merged ahead of time" {
+  (a, b, c, d) = (filled("a"), filled("b"), cleared("c"), filled("d"))
+  expect merge_all([a, merge_all([b, c, d], agree)], agree).value(:prefix) == "d"
+  expect merge_all([a, b, c, d], agree).value(:prefix) == "d"
+}
+
+test "a sum that's discarded can't overflow" {
+  largest = Layer<Setting, Int, Text>.of("a", [:set(:prefix, Int.max_value())])
+  refilled = Layer<Setting, Int, Text>.of("b", [:unset(:prefix), :set(:prefix, 1)])
+  merged = merge_all([largest, largest, refilled], (_key, earlier, later) => earlier + later)
+  expect merged.value(:prefix) == 1
+}
