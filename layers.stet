@@ -272,7 +272,15 @@ pub fn merge_all<K: FieldKey, V: Owned + Copy, Name: Owned + Copy, E>(
 
   claim if succeeds { identical(result.keys(), first_mentions(all_keys(stack))) }
 
-  // It's the layers merged one at a time, and it fails just when one of those merges would.
+  // It only fails on values that would have been kept.
+  claim if fails problem {
+    any key: K {
+      combined_value(key, stack[first_visible(stack, key)..], combine) fails cause
+        and identical(cause, problem)
+    }
+  }
+
+  // Each field is its layers laid over one another, from its last unset onward.
   claim if succeeds {
     every key: K { is_stack_of(key, stack, result, combine) }
   }
@@ -611,14 +619,17 @@ internal spec fn overlaid<K: FieldKey, V: Owned + Copy, Name: Owned + Copy, E>(
   }
 }
 
-// One field of a stack, with each layer laid over those before it.
+// One field of a stack, with each layer laid over those before it. Nothing beneath an unset is
+// looked at, so it can't cause a failure.
 internal spec fn stacked<K: FieldKey, V: Owned + Copy, Name: Owned + Copy, E>(
   key: K,
   stack: [Layer<K, V, Name>],
   combine: pure fn(K, V, V) -> V fails E,
 ) -> Summary<V, Name> fails E {
   last = stack.last() else return Summary {}
-  overlaid(key, stacked(key, stack[..stack.size - 1], combine), summary(last.field(key)), combine)
+  above = summary(last.field(key))
+  if above.unset_by is not none { return above }
+  overlaid(key, stacked(key, stack[..stack.size - 1], combine), above, combine)
 }
 
 spec fn is_stack_of<K: FieldKey, V: Owned + Copy, Name: Owned + Copy, E>(

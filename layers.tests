@@ -178,12 +178,13 @@ test "a stack fails with the first failure to combine" {
   expect merge_all(stack, join_two) fails TooLong { text: "abc" }
 }
 
-test "whether a merge fails can depend on which layers are merged first" {
+test "a run fails by itself, even if the whole stack would discard its values" {
   (a, b, c, d) = (filled("a"), filled("b"), filled("c"), cleared("d"))
-  expect merge_all([a, b, c, d], join_two) fails TooLong { text: "abc" }
+  expect merge_all([a, b, c], join_two) fails TooLong { text: "abc" }
 
-  // Here the unset discards c's value before it meets the others.
-  merged = merge_all([a, b, merge(c, d, join_two)], join_two)
+  // Here the unset discards the values before they meet.
+  merged = merge_all([a, b, c, d], join_two)
+  expect merged == merge_all([a, b, merge(c, d, join_two)], join_two)
   expect merged == merge_all([a, b, c, d], join)
   expect merged.field(:prefix) == Field { unset_by: "d" }
 }

@@ -126,6 +126,21 @@ test "the empty layer changes nothing on either side" (plans: List<Plan>) {
   expect_model(merge(merged, Layer.empty(), combine), plans)
 }
 
+fn kept_layers(plans: [Plan], key: Key) -> List<Int> {
+  expected_field(plans, key)?.contributors else []
+}
+
+// A call that's given a discarded value could panic, which no claim about failures would see.
+test "only values that are kept are ever combined" (plans: List<Plan>) {
+  merged = merge_all(build(plans), (key, earlier, later) => {
+    kept = kept_layers(plans, key)
+    if not kept.map(value_from).has(later) { panic("a discarded value was combined") }
+    combine(key, earlier, later)
+  })
+
+  expect_model(merged, plans)
+}
+
 data Refused { key: Key, earlier: Text }
 
 // Combining fails whenever it's given one chosen layer's value.
@@ -134,10 +149,11 @@ fn combine_except(name: Int, key: Key, earlier: Text, later: Text) -> Text {
   combine(key, earlier, later)
 }
 
-// That layer's value is combined if there's one beneath it, whatever the layers above it say.
+// That layer's value is combined if it's kept, and there's one beneath it.
 fn expected_refusal(plans: [Plan], name: Int) -> Refused? {
   for key in [Key.joined, :dashed] {
     if plans[name][Int(key)] is :give
+        and kept_layers(plans, key).has(name)
         and expected_field(plans[..name], key)?.value is some(:single(earlier)) {
       return Refused { key, earlier }
     }
@@ -156,6 +172,32 @@ test "a stack fails just when combining does, and with its failure" (plans: List
 
     expect expected_refusal(plans, name) is none
     expect_model(merged, plans)
+  }
+}
+
+// This fails on any values that include both of two layers', however they're grouped.
+fn combine_unless_both(names: (Int, Int), key: Key, earlier: Text, later: Text) -> Text {
+  both = combine(key, earlier, later)
+  if both.contains(value_from(names.0)) and both.contains(value_from(names.1)) {
+    fail Refused { key, earlier }
+  }
+
+  both
+}
+
+fn outcome(stack: [Layer<Key, Text, Int>], names: (Int, Int)) -> Layer<Key, Text, Int>? {
+  some(merge_all(stack, (key, a, b) => combine_unless_both(names, key, a, b))) catch _ { none }
+}
+
+test "merging a run ahead of time doesn't change whether a stack fails" {
+  stack = build(List.filled_by(4, _ => [each(Saying.all); 4]))
+  for names in [(0, 1), (0, 2), (0, 3), (1, 2), (1, 3), (2, 3)] {
+    for start in 0..=4 {
+      for end in start..=4 {
+        run = outcome(stack[start..end], names) else continue
+        expect outcome(stack[..start] + [run] + stack[end..], names) == outcome(stack, names)
+      }
+    }
   }
 }
 
