@@ -62,7 +62,7 @@ Your key type gives each field its rule, so layers can't disagree about it. If t
 | `field(key)` | Returns all of those in one record, for any rule, or none if no layer mentioned the field. |
 | `keys()` | Lists the fields that were mentioned, including unset ones, in order of first mention. |
 
-`combine(key, earlier, later)` is only called for combined fields. It's up to you to keep it associative for each key, and to pass the same one to every merge. Adding floats isn't associative. If it fails, the merge fails with it, even where a later layer would have unset that field.
+`combine(key, earlier, later)` is only called for combined fields. It's up to you to keep it associative for each key, and to pass the same one to every merge. Adding floats isn't associative. If it fails, the merge fails with it. It's never given a value that a later layer in the same call unsets, so an unset can settle a conflict beneath it. But a run that you merge ahead of time can't know about the layers above it, and fails on its own conflicts.
 
 `merge_all` takes time in proportion to what the layers hold, plus your `combine` calls.
 
@@ -76,8 +76,8 @@ These hold for any types and rules. The claims are in layers.stet, and the laws 
 **Merging**
 - `merge` replaces, appends or combines each field as its rule says, later over earlier, and leaves alone a field that only one side mentions.
 - `merge_all` gives each field the contributors, and the items or the value, of the layers from the last one that unset or replaced it onward, in order. It has just the fields that some layer mentions, and remembers the last unset of each.
-- Both fail just when `combine` fails on two values that they have to combine, and with a failure that it gave.
-- `merge_all` gives the fields that merging its layers one at a time with `merge` does, and if either way succeeds, the other doesn't fail.
+- Both fail just when `combine` fails on values that the result would have kept, and with a failure that it gave.
+- Once a stack has merged, putting a layer on top with `merge` gives the fields that `merge_all` gives for the longer stack, and if either way succeeds, the other doesn't fail.
 
 **Reading**
 - `value`, `items`, `contributors` and `unset_by` agree with `field`.
@@ -96,6 +96,8 @@ These hold for any types and rules. The claims are in layers.stet, and the laws 
 ## What's only tested or checked
 - Calling `value` on a list field, or `items` on any other, is caught at run time, by a panic. Tests cover both.
 - If `combine` would fail on several fields, tests show that a merge reports the first that it meets. The proof allows any of them.
+- That `combine` isn't even called on a discarded value, where it might panic, is only tested.
+- If `combine` fails on the same values however they're grouped, tests show that merging a run ahead of time, where that succeeds, doesn't change whether the stack fails.
 - The text of each `Mistake` is only tested.
 - So is speed. A script merges a million layers, and three layers of a million fields.
 

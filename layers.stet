@@ -245,7 +245,8 @@ pub fn merge<K: FieldKey, V: Owned + Copy, Name: Owned + Copy, E>(
   Layer { fields }
 }
 
-// Merges a stack of layers, from the earliest to the latest. `combine` is as it is for `merge`.
+// Merges a stack of layers, from the earliest to the latest. `combine` is as it is for `merge`,
+// and is never given a value that a later layer unsets.
 pub fn merge_all<K: FieldKey, V: Owned + Copy, Name: Owned + Copy, E>(
   stack: [Layer<K, V, Name>],
   combine: pure fn(K, V, V) -> V fails E,
@@ -291,23 +292,44 @@ pub fn merge_all<K: FieldKey, V: Owned + Copy, Name: Owned + Copy, E>(
     }
   }
 
+  unset_at = last_unsets(stack)
   var merged = Layer<K, V, Name>.empty()
   for at, layer in stack {
-    invariant every key: K { is_stack_of(key, stack[..at], merged, combine) }
+    invariant every key: K {
+      is_unset_in(stack[at..], key) or is_stack_of(key, stack[..at], merged, combine)
+    }
+
     invariant identical(merged.keys(), first_mentions(all_keys(stack[..at])))
 
+    spec above = stack[at + 1..]
     proof keys_step(stack, at, merged)
     prove every key: K {
-      if failure_of(key, merged.field(key), layer.field(key), combine) is some(problem) {
-        stacked(key, stack, combine) fails cause and identical(cause, problem)
+      (unset_at.get(key) is some(position) and position > at) == is_unset_in(above, key)
+    }
+
+    prove every key: K {
+      if not is_unset_in(above, key)
+          and failure_of(key, merged.field(key), layer.field(key), combine) is some(problem) {
+        stacked(key, stack, combine) fails cause
+          and identical(cause, problem)
+          and combined_value(key, stack[first_visible(stack, key)..], combine) fails same
+          and identical(same, problem)
       }
     } by {
       failure_step(key, stack, at, merged, combine)
+      stacked_value(key, stack, combine)
     }
 
     spec below = merged
-    merged = merge(merged, layer, combine)
-    prove every key: K { is_stack_of(key, stack[..at + 1], merged, combine) } by {
+    merged = merge(merged, layer, (key, earlier, later) => {
+      // A layer above will discard the result, so any value will do, and `combine` might fail.
+      if unset_at.get(key) is some(position) and position > at { return later }
+      combine(key, earlier, later)
+    })
+
+    prove every key: K {
+      if not is_unset_in(above, key) { is_stack_of(key, stack[..at + 1], merged, combine) }
+    } by {
       success_step(key, stack, at, below, merged, combine)
     }
   }
@@ -321,6 +343,38 @@ pub fn merge_all<K: FieldKey, V: Owned + Copy, Name: Owned + Copy, E>(
   }
 
   merged
+}
+
+// For each field that's unset, the position of the last layer that unsets it.
+fn last_unsets<K: FieldKey, V: Owned + Copy, Name: Owned + Copy>(
+  stack: [Layer<K, V, Name>],
+) -> Map<K, Int> {
+  claim every key: K {
+    result.get(key) == stack.find_last_where(layer => layer.unset_by(key) is not none)
+  }
+
+  var positions = Map<K, Int>()
+  for at, layer in stack {
+    invariant every key: K {
+      positions.get(key) == stack[..at].find_last_where(other => other.unset_by(key) is not none)
+    }
+
+    spec before = positions
+    for key, field in layer.fields {
+      invariant every other: K {
+        positions.get(other)
+          == if not _rest.has(other) and layer.unset_by(other) is not none {
+            some(at)
+          } else {
+            before.get(other)
+          }
+      }
+
+      if field.unset_by is not none { positions[key] = at }
+    }
+  }
+
+  positions
 }
 
 // This edits in place, so that a list isn't copied again for each layer that adds to it.
@@ -563,6 +617,13 @@ spec fn last_unset<K: FieldKey, V: Owned + Copy, Name: Owned + Copy>(
 ) -> Name? {
   last = stack.last() else return none
   last.unset_by(key) else last_unset(stack[..stack.size - 1], key)
+}
+
+spec fn is_unset_in<K: FieldKey, V: Owned + Copy, Name: Owned + Copy>(
+  stack: [Layer<K, V, Name>],
+  key: K,
+) -> Bool {
+  stack.any(layer => layer.unset_by(key) is not none)
 }
 
 spec fn remembers<K: FieldKey, V: Owned + Copy, Name: Owned + Copy>(

@@ -10,7 +10,8 @@ proof fn success_step<K: FieldKey, V: Owned + Copy, Name: Owned + Copy, E>(
   merged: Layer<K, V, Name>,
   combine: pure fn(K, V, V) -> V fails E,
 ) {
-  require 0 <= at < stack.size, is_stack_of(key, stack[..at], below, combine)
+  require 0 <= at < stack.size
+  require stack[at].unset_by(key) is not none or is_stack_of(key, stack[..at], below, combine)
   require is_merge_of(key, below.field(key), stack[at].field(key), merged.field(key), combine)
   claim is_stack_of(key, stack[..at + 1], merged, combine)
 }
@@ -22,9 +23,14 @@ proof fn failure_step<K: FieldKey, V: Owned + Copy, Name: Owned + Copy, E>(
   below: Layer<K, V, Name>,
   combine: pure fn(K, V, V) -> V fails E,
 ) {
-  require 0 <= at < stack.size, is_stack_of(key, stack[..at], below, combine)
+  require 0 <= at < stack.size, not is_unset_in(stack[at + 1..], key)
+  require stack[at].unset_by(key) is not none or is_stack_of(key, stack[..at], below, combine)
   claim if failure_of(key, below.field(key), stack[at].field(key), combine) is some(problem) {
     stacked(key, stack, combine) fails cause and identical(cause, problem)
+  }
+
+  if at < stack.size - 1 {
+    failure_step(key, stack[..stack.size - 1], at, below, combine)
   }
 }
 
@@ -92,6 +98,12 @@ proof fn stacked_value<K: FieldKey, V: Owned + Copy, Name: Owned + Copy, E>(
 ) {
   claim if stacked(key, stack, combine) returns field {
     identical(field.value, combined_value(key, stack[first_visible(stack, key)..], combine))
+  }
+
+  claim if stacked(key, stack, combine) fails _ { key.merge_rule() is not :replace }
+  claim if stacked(key, stack, combine) fails problem {
+    combined_value(key, stack[first_visible(stack, key)..], combine) fails cause
+      and identical(cause, problem)
   }
 
   if stack.size > 0 { stacked_value(key, stack[..stack.size - 1], combine) }
