@@ -74,6 +74,8 @@ proof fn run_is_replaceable<K: FieldKey, V: Owned + Copy, Name: Owned + Copy>(
   )
 
   stack_splits(key, stack[..start], stack[start..end], total)
+
+  // Up to the end of the run, the two stacks have the same field.
   prove identical(stacked(key, stack[..start] + [run], total), stacked(key, stack[..end], total))
 
   // Both stacks lay the same upper part over that.
