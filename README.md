@@ -38,7 +38,7 @@ fn main() {
 This prints `15 off, from standard and customer` and `fees waived by customer`. demo/main.stet is a longer program, whose values are of several kinds.
 
 ## Rules
-Your key type gives each field its rule, so layers can't disagree about it. If the rules are only known at run time, put the rule in the key, as test/large.stet does.
+Your key type gives each field its rule, so layers can't disagree about it. It has to be a type that you declare, so wrap a Text in a record. If the rules are only known at run time, put the rule in the key, as test/large.stet does, and make all your keys in one place. Two keys that differ only in their rule are separate fields, and unsetting one leaves the other.
 
 | Rule | A layer says | The merged field has | Its contributors are |
 |-|-|-|-|
@@ -64,7 +64,7 @@ Your key type gives each field its rule, so layers can't disagree about it. If t
 
 `combine(key, earlier, later)` is only called for combined fields. It's up to you to keep it associative for each key, and to pass the same one to every merge. Adding floats isn't associative. If it fails, the merge fails with it. It's never given a value that a later layer in the same call unsets, so an unset can settle a conflict beneath it. But a run that you merge ahead of time can't know about the layers above it, and fails on its own conflicts.
 
-`merge_all` takes time in proportion to what the layers hold, plus your `combine` calls.
+`merge_all` takes time in proportion to what the layers hold, plus your `combine` calls. Those only borrow their values, so one that joins texts or lists copies all that came before, each time. In a stack of many thousands of layers, use `:append` for those.
 
 ## What's proved
 These hold for any types and rules. The claims are in layers.stet, and the laws about several calls are in proved.stet.
@@ -95,7 +95,7 @@ These hold for any types and rules. The claims are in layers.stet, and the laws 
 
 ## What's only tested or checked
 - Calling `value` on a list field, or `items` on any other, is caught at run time, by a panic. Tests cover both.
-- If `combine` would fail on several fields, tests show that a merge reports the first that it meets. The proof allows any of them.
+- If `combine` would fail on several fields, tests show that a merge reports the first that it meets, going through each layer's keys in order. The proof allows any of them.
 - That `combine` isn't even called on a discarded value, where it might panic, is only tested.
 - If `combine` fails on the same values however they're grouped, tests show that merging a run ahead of time, where that succeeds, doesn't change whether the stack fails.
 - The text of each `Mistake` is only tested.

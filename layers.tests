@@ -207,3 +207,24 @@ test "a sum that's discarded can't overflow" {
   merged = merge_all([largest, largest, refilled], (_key, earlier, later) => earlier + later)
   expect merged.value(:prefix) == 1
 }
+
+data Overflowed {}
+
+fn checked_sum(_key: Setting, earlier: Int, later: Int) -> Int {
+  earlier.checked_add(later) else fail Overflowed {}
+}
+
+// Here it's the function that isn't associative in when it fails, which no merge can make up for.
+test "a sum that's kept can overflow in one grouping and not in another" {
+  stack = [Int.max_value(), 1, -1].map(n => Layer<Setting, Int, Int>.of(n, [:set(:prefix, n)]))
+  expect merge_all(stack, checked_sum) fails Overflowed {}
+
+  upper = merge_all(stack[1..], checked_sum)
+  expect merge(stack[0], upper, checked_sum).value(:prefix) == Int.max_value()
+}
+
+test "equal layers may list their keys in different orders" {
+  a = Settings.of("file", [:set(:color, "red"), :unset(:paths)])
+  b = Settings.of("file", [:unset(:paths), :set(:color, "red")])
+  expect a == b and a.keys() == [:color, :paths] and b.keys() == [:paths, :color]
+}

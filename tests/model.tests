@@ -175,6 +175,21 @@ test "a stack fails just when combining does, and with its failure" (plans: List
   }
 }
 
+// The generated layers all list their keys in one order, so they can't tell whose order counts.
+test "of several failures, the first in the later layer is reported" {
+  earlier = Layer<Key, Text, Int>.of(0, [:set(:joined, "a"), :set(:dashed, "a")])
+  later = Layer<Key, Text, Int>.of(1, [:set(:dashed, value_from(1)), :set(:joined, value_from(1))])
+  expect merge(earlier, later, (key, a, b) => combine_except(1, key, a, b)) fails Refused {
+    key: :dashed,
+    ..,
+  }
+
+  expect merge_all([earlier, later], (key, a, b) => combine_except(1, key, a, b)) fails Refused {
+    key: :dashed,
+    ..,
+  }
+}
+
 // This fails on any values that include both of two layers', however they're grouped.
 fn combine_unless_both(names: (Int, Int), key: Key, earlier: Text, later: Text) -> Text {
   both = combine(key, earlier, later)
