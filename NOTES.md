@@ -1,20 +1,27 @@
 # Notes
 
 ## Open questions about the spec
-- **May one layer mention a field twice?** The spec doesn't say. Here its changes apply in order, as repeated flags do, and the layer is named once. Two values in a row for a combined field are refused, since the function that would join them is only passed to the merge.
-- **May the combining function fail?** Here it may, as when a sum overflows, and the merge then fails with it. A run that's merged ahead of time fails on its own values, even if a layer above it would have unset them. The alternative is to keep the failure in the field until it's read or unset, which would make every read able to fail. A checked sum can also overflow in one grouping and not in another. Merges that succeed agree, as long as the function matches an associative one wherever it succeeds.
+None.
 
 ## What must always hold
-1. Each field follows its own rule, later over earlier: the last value wins, the lists are joined in order, or the values are combined in order.
-2. Merging some adjacent layers ahead of time never changes what I get, or how it's explained.
+1. Each field follows its own rule, later over earlier: the last value wins, the lists are joined in order without the items that were withdrawn, or the values are combined in order.
+2. Merging some adjacent layers ahead of time never changes what I get, or how it's explained: no value, contributor, unset, breakdown or withdrawal, counts included. This compares merges that succeed.
 3. The empty layer changes nothing, on either side.
 4. What a layer unset never comes back, even if the field is refilled and those layers are merged ahead of time.
-5. A field names exactly the layers that contributed to it, in order, and none that was replaced or cleared.
+5. A field names exactly the layers that contributed to it, in order, and none that was replaced or cleared, or whose items were all withdrawn.
 6. A layer leaves alone the fields that it doesn't mention.
 7. A merge fails only when the combining function does on values that would be kept, and a layer is refused only for a change that's a mistake. Neither panics unless the user's own code does.
+8. A withdrawn item never comes back unless it's appended again, and a withdrawal removes nothing else.
+9. A breakdown adds up: it names just the field's contributors, and its entries, joined or combined in order, give the field's value.
 
 ## Other rules that a user would notice
+- A layer may mention a field twice. Its changes apply in order, and it's named once. But it can't set a combined field twice with no unset between, even if it unsets the field afterward.
+- A run that's merged ahead of time fails on its own conflicts, even if a layer above it would have unset them. A checked sum can also overflow in one grouping and not in another.
 - A layer contributes whenever it gives a value that's kept, even an empty list, or a value that combining leaves no trace of, such as the smaller number under `max`.
-- Layer names are only labels. Two layers with the same name are both listed, and a layer that's merged twice counts twice.
-- `==` on layers compares values, contributors and unsets, and ignores the order of the keys.
+- A layer that gave items and has none left isn't a contributor, even if it also appended an empty list, before or after. Only what it gave since its own last unset counts. A list with no contributor has no value.
+- A withdrawal removes every equal item beneath it, from earlier layers and from earlier changes of its own layer. It mentions the field even if it removes nothing, but it isn't an unset and doesn't make its layer a contributor. Withdrawing from a replaced or combined field is a mistake.
+- A field lists its withdrawals since its last unset, in the order made, with repeats. An item counts toward the first withdrawal that reaches it, and toward none if it's beneath an unset.
+- Items match by their type's `==`. So withdrawing 0.0 removes -0.0 too, and a NaN can't be withdrawn.
+- Layer names are only labels. Two layers with the same name are both listed, each with its own entry in a breakdown, and a layer that's merged twice counts twice.
+- `==` on layers compares values, contributors, unsets, breakdowns and withdrawals, and ignores the order of the keys.
 - An unset is recorded even if there was nothing beneath it to discard.
