@@ -31,7 +31,7 @@ pub Mistake<K: Shown> is Shown {
 // A field holds a list if its rule is `append`, and a single value otherwise.
 pub type Value<V> = single(V) | list(List<V>)
 
-// All that a layer knows about one field.
+// A field's value, and the layers that are responsible for it.
 pub data Field<V, Name> {
   // This is none if the field was unset and hasn't been refilled.
   value: Value<V>? = none,
@@ -42,9 +42,19 @@ pub data Field<V, Name> {
   unset_by: Name? = none,
 }
 
+// One entry of a breakdown: a contributor, and what it gave before any joining or combining.
+pub data Contribution<V, Name> { layer: Name, value: Value<V> }
+
+// All that a layer knows about one field. The field repeats some of its breakdown, so that reading
+// either one copies nothing.
+data Ledger<V, Name> {
+  field: Field<V, Name> = Field {},
+  breakdown: List<Contribution<V, Name>> = [],
+}
+
 // One layer, or any number of adjacent ones that have been merged.
-pub type Layer<K: FieldKey, V: Owned + Copy, Name: Owned + Copy> { fields: Map<K, Field<V, Name>> }
-  claim every key, field in @fields { is_sound(key.merge_rule(), field) }
+pub type Layer<K: FieldKey, V: Owned + Copy, Name: Owned + Copy> { fields: Map<K, Ledger<V, Name>> }
+  claim every key, ledger in @fields { is_sound(key.merge_rule(), ledger.field) }
 
 Layer is Equal
 
@@ -72,44 +82,43 @@ pub fn Layer.of(name: Name, take changes: List<Change<K, V>>) -> Layer<K, V, Nam
     succeeds
   }
 
-  var fields = Map<K, Field<V, Name>>()
+  var fields = Map<K, Ledger<V, Name>>()
   for at, change in take changes {
     invariant every key: K {
-      is_record_of((old changes)[..at], name, key, fields.get(key))
+      is_record_of((old changes)[..at], name, key, fields.get(key)?.field)
     }
 
-    invariant every key: K { has_values_given((old changes)[..at], key, fields.get(key)) }
+    invariant every key: K {
+      has_values_given((old changes)[..at], key, fields.get(key)?.field)
+    }
+
     invariant identical(fields.keys(), first_mentions((old changes)[..at].map(key_of)))
 
     // A list field never holds a single value, which an append would overwrite.
-    invariant every key, field in fields { is_sound(key.merge_rule(), field) }
+    invariant every key, ledger in fields { is_sound(key.merge_rule(), ledger.field) }
     invariant first_mistake((old changes)[..at]) is none
 
     spec before = fields
     spec changed = key_of(change)
-    spec expected = values_after(values_in(before.get(changed)), change)
+    spec expected = values_after(values_in(before.get(changed)?.field), change)
 
     match take change {
       :set(key, value) => {
         if key.merge_rule() is :append { fail Mistake.needs_append(key) }
-        edit field = fields.get_or_insert(key, Field {})
+        edit ledger = fields.get_or_insert(key, Ledger {})
 
         // There's no combining function here, and keeping either value would lose the other.
-        if key.merge_rule() is :combine and field.value is not none { fail Mistake.set_twice(key) }
-        field.value = :single(value)
-        field.contributors = [name]
+        if key.merge_rule() is :combine and ledger.field.value is not none {
+          fail Mistake.set_twice(key)
+        }
+
+        ledger.fill(name, :single(value))
       }
       :append(key, items) => {
         if key.merge_rule() is not :append { fail Mistake.needs_set(key) }
-        edit field = fields.get_or_insert(key, Field {})
-        if edit field.value is some(:list(so_far)) {
-          so_far.append(items)
-        } else {
-          field.value = :list(items)
-          field.contributors = [name]
-        }
+        fields.get_or_insert(key, Ledger {}).add_items(name, items)
       }
-      :unset(key) => fields[key] = Field { unset_by: name }
+      :unset(key) => fields[key] = Ledger { field: Field { unset_by: name } }
     }
 
     // Taking the changed field apart from the others keeps the search short.
@@ -117,18 +126,40 @@ pub fn Layer.of(name: Name, take changes: List<Change<K, V>>) -> Layer<K, V, Nam
       key == changed or identical(fields.get(key), before.get(key))
     }
 
-    prove identical(values_in(fields.get(changed)), expected)
+    prove identical(values_in(fields.get(changed)?.field), expected)
     prove identical(values_given((old changes)[..at + 1], changed), expected)
   }
 
   Layer { fields }
 }
 
+// Makes one layer the field's only contributor.
+fn Ledger.fill<V: Owned + Copy, Name: Owned + Copy>(edit self, name: Name, take value: Value<V>) {
+  @breakdown = [Contribution { layer: name, value }]
+  @field.contributors = [name]
+  @field.value = value
+}
+
+// Appends to a list of the layer that's being built, which has no other contributor.
+fn Ledger.add_items<V: Owned + Copy, Name: Owned + Copy>(
+  edit self,
+  name: Name,
+  take items: List<V>,
+) {
+  if edit @field.value is some(:list(so_far)) {
+    if edit @breakdown[0].value is :list(given) { given.extend(items) }
+    so_far.append(items)
+  } else {
+    @fill(name, :list(items))
+  }
+}
+
 // Returns none if no layer has mentioned the field.
 pub fn Layer.field(self, key: K) -> read Field<V, Name>? {
   from self
 
-  @fields.get(key)
+  ledger = try @fields.get(key)
+  ledger.field
 }
 
 // The value of a field that's replaced or combined, or none if it's unset or was never given.
@@ -141,7 +172,7 @@ pub fn Layer.value(self, key: K) -> read V? {
     result is none
   }
 
-  field = try @fields.get(key)
+  field = try @field(key)
   if field.value is some(:single(value)) { value } else { none }
 }
 
@@ -155,7 +186,7 @@ pub fn Layer.items(self, key: K) -> [V]? {
     result is none
   }
 
-  field = try @fields.get(key)
+  field = try @field(key)
   if field.value is some(:list(items)) { items[..] } else { none }
 }
 
@@ -164,8 +195,17 @@ pub fn Layer.contributors(self, key: K) -> [Name] {
   from self
   claim identical(result, @field(key)?.contributors else [])
 
-  field = @fields.get(key) else return []
+  field = @field(key) else return []
   field.contributors
+}
+
+// What each contributor gave, in the same order: its items for a list, the winning value for a
+// replaced field, and its own value for a combined one. It's empty if the field has no value.
+pub fn Layer.breakdown(self, key: K) -> [Contribution<V, Name>] {
+  from self
+
+  ledger = @fields.get(key) else return []
+  ledger.breakdown
 }
 
 // The last layer that unset the field, whether or not it has been refilled since.
@@ -173,7 +213,7 @@ pub fn Layer.unset_by(self, key: K) -> read Name? {
   from self
   claim identical(result, @field(key)?.unset_by)
 
-  field = try @fields.get(key)
+  field = try @field(key)
   try field.unset_by
 }
 
@@ -218,16 +258,16 @@ pub fn merge<K: FieldKey, V: Owned + Copy, Name: Owned + Copy, E>(
   }
 
   var fields = take earlier.fields
-  for key, field in later.fields {
+  for key, ledger in later.fields {
     invariant every other: K {
       if _rest.has(other) {
-        identical(fields.get(other), (old earlier).field(other))
+        identical(fields.get(other), (old earlier).fields.get(other))
       } else {
         is_merge_of(
           other,
           (old earlier).field(other),
           later.field(other),
-          fields.get(other),
+          fields.get(other)?.field,
           combine,
         )
       }
@@ -239,7 +279,7 @@ pub fn merge<K: FieldKey, V: Owned + Copy, Name: Owned + Copy, E>(
         .filter(other => (old earlier).field(other) is none),
     )
 
-    merge_field(key, edit fields.get_or_insert(key, Field {}), field, combine)
+    merge_field(key, edit fields.get_or_insert(key, Ledger {}), ledger, combine)
   }
 
   Layer { fields }
@@ -360,7 +400,7 @@ fn last_unsets<K: FieldKey, V: Owned + Copy, Name: Owned + Copy>(
     }
 
     spec before = positions
-    for key, field in layer.fields {
+    for key, ledger in layer.fields {
       invariant every other: K {
         positions.get(other)
           == if not _rest.has(other) and layer.unset_by(other) is not none {
@@ -370,7 +410,7 @@ fn last_unsets<K: FieldKey, V: Owned + Copy, Name: Owned + Copy>(
           }
       }
 
-      if field.unset_by is not none { positions[key] = at }
+      if ledger.field.unset_by is not none { positions[key] = at }
     }
   }
 
@@ -380,28 +420,30 @@ fn last_unsets<K: FieldKey, V: Owned + Copy, Name: Owned + Copy>(
 // This edits in place, so that a list isn't copied again for each layer that adds to it.
 fn merge_field<K: FieldKey, V: Owned + Copy, Name: Owned + Copy, E>(
   key: K,
-  edit earlier: Field<V, Name>,
-  take later: Field<V, Name>,
+  edit earlier: Ledger<V, Name>,
+  take later: Ledger<V, Name>,
   combine: pure fn(K, V, V) -> V fails E,
 ) fails E {
-  if later.unset_by is not none {
+  if later.field.unset_by is not none {
     earlier = later
     return
   }
 
-  if key.merge_rule() is :replace or earlier.value is none {
-    earlier.value = later.value
-    earlier.contributors = later.contributors
+  if key.merge_rule() is :replace or earlier.field.value is none {
+    earlier.field.value = later.field.value
+    earlier.field.contributors = later.field.contributors
+    earlier.breakdown = later.breakdown
     return
   }
 
-  earlier.value = match (earlier.value.take(), take later.value) {
+  earlier.field.value = match (earlier.field.value.take(), take later.field.value) {
     (some(:list(first)), some(:list(second))) => :list(first + second)
     (some(:single(first)), some(:single(second))) => :single(combine(key, first, second))
     else => panic("a field that isn't unset has the kind of value that its rule calls for")
   }
 
-  earlier.contributors.append(later.contributors)
+  earlier.field.contributors.append(later.field.contributors)
+  earlier.breakdown.append(later.breakdown)
 }
 
 // The claims above are written in terms of these definitions, which are never compiled.

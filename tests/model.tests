@@ -1,6 +1,6 @@
 // Compares the package, as a user sees it, with a slow model that's written from the spec. The
 // model never merges. It reads one field's history backward, and stops at what hides the rest.
-import layers { Change, Field, FieldKey, Layer, Mistake, Rule, merge, merge_all }
+import layers { Change, Contribution, Field, FieldKey, Layer, Mistake, Rule, merge, merge_all }
 
 // There are few keys, so that layers often overlap. Two are combined, each in its own way.
 table Key  | rule: Rule {
@@ -77,6 +77,13 @@ fn expected_field(plans: [Plan], key: Key) -> Field<Text, Int>? {
   }
 }
 
+fn expected_breakdown(plans: [Plan], key: Key) -> List<Contribution<Text, Int>> {
+  kept_layers(plans, key).map(name => Contribution {
+    layer: name,
+    value: if key is :appended { :list(items_from(name)) } else { :single(value_from(name)) },
+  })
+}
+
 fn expected_keys(plans: [Plan]) -> List<Key> {
   var keys = List<Key>()
   for plan in plans {
@@ -89,7 +96,11 @@ fn expected_keys(plans: [Plan]) -> List<Key> {
 }
 
 fn expect_model(merged: Layer<Key, Text, Int>, plans: [Plan]) {
-  for key in Key.all { expect merged.field(key) == expected_field(plans, key) }
+  for key in Key.all {
+    expect merged.field(key) == expected_field(plans, key)
+    expect merged.breakdown(key) == expected_breakdown(plans, key)
+  }
+
   expect merged.keys() == expected_keys(plans)
 }
 
@@ -251,5 +262,7 @@ test "a layer acts like a stack with one layer for each change" (offered: List<C
   for key in merged.keys() {
     field = try merged.field(key)
     expect layer.field(key) == Field { ..field, contributors: field.contributors.first_items(1) }
+    expect layer.breakdown(key)
+      == if field.value is some(value) { [Contribution { layer: 7, value }] } else { [] }
   }
 }
