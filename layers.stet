@@ -12,11 +12,12 @@ pub type Rule = replace | append | combine
 // that are built or merged in different places can't disagree about it.
 pub trait FieldKey: Key + Copy + Owned { merge_rule(self) -> Rule uses nothing }
 
-// One thing that a layer says. `append` is for fields with that rule, and `set` is for the others.
-pub type Change<K, V> = set(K, V) | append(K, List<V>) | unset(K)
+// One thing that a layer says. `append` and `withdraw` are for list fields, and `set` is for the
+// others. A withdrawal removes every equal item beneath it.
+pub type Change<K, V> = set(K, V) | append(K, List<V>) | unset(K) | withdraw(K, V)
 
 // Why a layer's changes were refused, with the key of the first bad one.
-pub type Mistake<K> = needs_append(K) | needs_set(K) | set_twice(K)
+pub type Mistake<K> = needs_append(K) | needs_set(K) | set_twice(K) | needs_list(K)
 
 pub Mistake<K: Shown> is Shown {
   fn text(self) -> Text {
@@ -24,6 +25,7 @@ pub Mistake<K: Shown> is Shown {
       :needs_append(key) => "{key} is a list, so it's appended to and can't be set"
       :needs_set(key) => "{key} isn't a list, so it's set and can't be appended to"
       :set_twice(key) => "{key} is combined, so one layer can give it only one value"
+      :needs_list(key) => "{key} isn't a list, so nothing can be withdrawn from it"
     }
   }
 }
@@ -33,7 +35,7 @@ pub type Value<V> = single(V) | list(List<V>)
 
 // A field's value, and the layers that are responsible for it.
 pub data Field<V, Name> {
-  // This is none if the field was unset and hasn't been refilled.
+  // This is none if the field has no contributor, as when it was unset and hasn't been refilled.
   value: Value<V>? = none,
   // The layers that the value came from, earliest first.
   contributors: List<Name> = [],
@@ -45,15 +47,23 @@ pub data Field<V, Name> {
 // One entry of a breakdown: a contributor, and what it gave before any joining or combining.
 pub data Contribution<V, Name> { layer: Name, value: Value<V> }
 
+// An item that a layer withdrew from a list, and how many equal items that removed.
+pub data Withdrawal<V, Name> { item: V, layer: Name, removed: Int }
+
 // All that a layer knows about one field. The field repeats some of its breakdown, so that reading
 // either one copies nothing.
 data Ledger<V, Name> {
   field: Field<V, Name> = Field {},
   breakdown: List<Contribution<V, Name>> = [],
+  // Those since the last unset. They've been applied to the items here, and a later merge still has
+  // to apply them to whatever is beneath.
+  withdrawals: List<Withdrawal<V, Name>> = [],
 }
 
 // One layer, or any number of adjacent ones that have been merged.
-pub type Layer<K: FieldKey, V: Owned + Copy, Name: Owned + Copy> { fields: Map<K, Ledger<V, Name>> }
+pub type Layer<K: FieldKey, V: Equal + Owned + Copy, Name: Owned + Copy> {
+  fields: Map<K, Ledger<V, Name>>,
+}
   claim every key, ledger in @fields { is_sound(key.merge_rule(), ledger.field) }
 
 Layer is Equal
@@ -119,6 +129,12 @@ pub fn Layer.of(name: Name, take changes: List<Change<K, V>>) -> Layer<K, V, Nam
         fields.get_or_insert(key, Ledger {}).add_items(name, items)
       }
       :unset(key) => fields[key] = Ledger { field: Field { unset_by: name } }
+      :withdraw(key, item) => {
+        if key.merge_rule() is not :append { fail Mistake.needs_list(key) }
+        edit ledger = fields.get_or_insert(key, Ledger {})
+        removed = ledger.remove(item)
+        ledger.withdrawals.push(Withdrawal { item, layer: name, removed })
+      }
     }
 
     // Taking the changed field apart from the others keeps the search short.
@@ -134,14 +150,18 @@ pub fn Layer.of(name: Name, take changes: List<Change<K, V>>) -> Layer<K, V, Nam
 }
 
 // Makes one layer the field's only contributor.
-fn Ledger.fill<V: Owned + Copy, Name: Owned + Copy>(edit self, name: Name, take value: Value<V>) {
+fn Ledger.fill<V: Equal + Owned + Copy, Name: Owned + Copy>(
+  edit self,
+  name: Name,
+  take value: Value<V>,
+) {
   @breakdown = [Contribution { layer: name, value }]
   @field.contributors = [name]
   @field.value = value
 }
 
 // Appends to a list of the layer that's being built, which has no other contributor.
-fn Ledger.add_items<V: Owned + Copy, Name: Owned + Copy>(
+fn Ledger.add_items<V: Equal + Owned + Copy, Name: Owned + Copy>(
   edit self,
   name: Name,
   take items: List<V>,
@@ -149,9 +169,40 @@ fn Ledger.add_items<V: Owned + Copy, Name: Owned + Copy>(
   if edit @field.value is some(:list(so_far)) {
     if edit @breakdown[0].value is :list(given) { given.extend(items) }
     so_far.append(items)
-  } else {
-    @fill(name, :list(items))
+    return
   }
+
+  // A layer that has withdrawn all its own items didn't give only an empty list.
+  if items.is_empty() and @withdrawals.any(withdrawal => withdrawal.removed > 0) { return }
+  @fill(name, :list(items))
+}
+
+// Removes every equal item, and each contributor whose last item that takes. Returns how many items
+// it removed. Nothing is copied, since a long list may meet many withdrawals.
+fn Ledger.remove<V: Equal + Owned + Copy, Name: Owned + Copy>(edit self, item: V) -> Int {
+  some(:list(items)) = edit @field.value else return 0
+  size_before = items.size
+  items.retain(other => other != item)
+  removed = size_before - items.size
+  if removed == 0 { return 0 }
+
+  names = replace(edit @field.contributors, [])
+  for at, name in take names {
+    if not @breakdown[at].has_only(item) { @field.contributors.push(name) }
+  }
+
+  @breakdown.retain(entry => not entry.has_only(item))
+  for edit entry in @breakdown {
+    if edit entry.value is :list(given) { given.retain(other => other != item) }
+  }
+
+  if @breakdown.is_empty() { @field.value = none }
+  removed
+}
+
+// This is false for an empty list, which no withdrawal affects.
+fn Contribution.has_only<V: Equal, Name>(self, item: V) -> Bool {
+  @value is :list(items) and not items.is_empty() and items.all(other => other == item)
 }
 
 // Returns none if no layer has mentioned the field.
@@ -176,7 +227,7 @@ pub fn Layer.value(self, key: K) -> read V? {
   if field.value is some(:single(value)) { value } else { none }
 }
 
-// The list of a field that's appended to, or none if it's unset or was never given.
+// The list of a field that's appended to, or none if it has no contributor.
 pub fn Layer.items(self, key: K) -> [V]? {
   from self
   require key.merge_rule() is :append
@@ -208,6 +259,15 @@ pub fn Layer.breakdown(self, key: K) -> [Contribution<V, Name>] {
   ledger.breakdown
 }
 
+// The field's withdrawals since its last unset, in the order made. An item is counted by the first
+// one that reached it, so a count of 0 shows a withdrawal that has nothing left to do.
+pub fn Layer.withdrawals(self, key: K) -> [Withdrawal<V, Name>] {
+  from self
+
+  ledger = @fields.get(key) else return []
+  ledger.withdrawals
+}
+
 // The last layer that unset the field, whether or not it has been refilled since.
 pub fn Layer.unset_by(self, key: K) -> read Name? {
   from self
@@ -217,7 +277,7 @@ pub fn Layer.unset_by(self, key: K) -> read Name? {
   try field.unset_by
 }
 
-// Every field that has been mentioned, even if only to unset it, in order of first mention.
+// Every field that has been mentioned, even if it has no value, in order of first mention.
 pub fn Layer.keys(self) -> List<K> {
   claim every key: K { result.has(key) == (@field(key) is not none) }
   claim result.all_distinct(key => key)
@@ -228,7 +288,7 @@ pub fn Layer.keys(self) -> List<K> {
 // Merges `later` over `earlier`. Where both have a value for a combined field, it calls
 // `combine(key, earlier_value, later_value)`, which has to be associative for each key, and the
 // same in every merge. It needn't be commutative. If it fails, so does the merge.
-pub fn merge<K: FieldKey, V: Owned + Copy, Name: Owned + Copy, E>(
+pub fn merge<K: FieldKey, V: Equal + Owned + Copy, Name: Owned + Copy, E>(
   take earlier: Layer<K, V, Name>,
   later: Layer<K, V, Name>,
   combine: pure fn(K, V, V) -> V fails E,
@@ -287,7 +347,7 @@ pub fn merge<K: FieldKey, V: Owned + Copy, Name: Owned + Copy, E>(
 
 // Merges a stack of layers, from the earliest to the latest. `combine` is as it is for `merge`,
 // and is never given a value that a later layer unsets.
-pub fn merge_all<K: FieldKey, V: Owned + Copy, Name: Owned + Copy, E>(
+pub fn merge_all<K: FieldKey, V: Equal + Owned + Copy, Name: Owned + Copy, E>(
   stack: [Layer<K, V, Name>],
   combine: pure fn(K, V, V) -> V fails E,
 ) -> Layer<K, V, Name> fails E {
@@ -386,7 +446,7 @@ pub fn merge_all<K: FieldKey, V: Owned + Copy, Name: Owned + Copy, E>(
 }
 
 // For each field that's unset, the position of the last layer that unsets it.
-fn last_unsets<K: FieldKey, V: Owned + Copy, Name: Owned + Copy>(
+fn last_unsets<K: FieldKey, V: Equal + Owned + Copy, Name: Owned + Copy>(
   stack: [Layer<K, V, Name>],
 ) -> Map<K, Int> {
   claim every key: K {
@@ -418,7 +478,7 @@ fn last_unsets<K: FieldKey, V: Owned + Copy, Name: Owned + Copy>(
 }
 
 // This edits in place, so that a list isn't copied again for each layer that adds to it.
-fn merge_field<K: FieldKey, V: Owned + Copy, Name: Owned + Copy, E>(
+fn merge_field<K: FieldKey, V: Equal + Owned + Copy, Name: Owned + Copy, E>(
   key: K,
   edit earlier: Ledger<V, Name>,
   take later: Ledger<V, Name>,
@@ -429,6 +489,12 @@ fn merge_field<K: FieldKey, V: Owned + Copy, Name: Owned + Copy, E>(
     return
   }
 
+  for withdrawal in later.withdrawals {
+    removed = withdrawal.removed + earlier.remove(withdrawal.item)
+    earlier.withdrawals.push(Withdrawal { ..withdrawal, removed })
+  }
+
+  if later.field.value is none { return }
   if key.merge_rule() is :replace or earlier.field.value is none {
     earlier.field.value = later.field.value
     earlier.field.contributors = later.field.contributors
@@ -439,7 +505,7 @@ fn merge_field<K: FieldKey, V: Owned + Copy, Name: Owned + Copy, E>(
   earlier.field.value = match (earlier.field.value.take(), take later.field.value) {
     (some(:list(first)), some(:list(second))) => :list(first + second)
     (some(:single(first)), some(:single(second))) => :single(combine(key, first, second))
-    else => panic("a field that isn't unset has the kind of value that its rule calls for")
+    else => panic("a field has the kind of value that its rule calls for")
   }
 
   earlier.field.contributors.append(later.field.contributors)
@@ -450,7 +516,10 @@ fn merge_field<K: FieldKey, V: Owned + Copy, Name: Owned + Copy, E>(
 
 // A field has the kind of value that its rule calls for. It has contributors if it has a value, and
 // otherwise names the layer that unset it.
-spec fn is_sound<V: Owned + Copy, Name: Owned + Copy>(rule: Rule, field: Field<V, Name>) -> Bool {
+spec fn is_sound<V: Equal + Owned + Copy, Name: Owned + Copy>(
+  rule: Rule,
+  field: Field<V, Name>,
+) -> Bool {
   match field.value {
     none => field.contributors.size == 0 and field.unset_by is not none
     some(:list(_)) => rule is :append and field.contributors.size > 0
@@ -460,7 +529,7 @@ spec fn is_sound<V: Owned + Copy, Name: Owned + Copy>(rule: Rule, field: Field<V
 }
 
 // The values that a field holds, whether it has none, one or a list.
-spec fn values_in<V: Owned + Copy, Name: Owned + Copy>(field: Field<V, Name>?) -> [V] {
+spec fn values_in<V: Equal + Owned + Copy, Name: Owned + Copy>(field: Field<V, Name>?) -> [V] {
   match field?.value {
     none => []
     some(:single(value)) => [value]
@@ -468,9 +537,9 @@ spec fn values_in<V: Owned + Copy, Name: Owned + Copy>(field: Field<V, Name>?) -
   }
 }
 
-spec fn key_of<K: FieldKey, V: Owned + Copy>(change: Change<K, V>) -> K {
+spec fn key_of<K: FieldKey, V: Equal + Owned + Copy>(change: Change<K, V>) -> K {
   match change {
-    :set(key, _) | :append(key, _) | :unset(key) => key
+    :set(key, _) | :append(key, _) | :unset(key) | :withdraw(key, _) => key
   }
 }
 
@@ -483,14 +552,14 @@ internal spec fn first_mentions<K: FieldKey>(keys: [K]) -> [K] {
   if before.has(last) { before } else { before + [last] }
 }
 
-internal spec fn all_keys<K: FieldKey, V: Owned + Copy, Name: Owned + Copy>(
+internal spec fn all_keys<K: FieldKey, V: Equal + Owned + Copy, Name: Owned + Copy>(
   stack: [Layer<K, V, Name>],
 ) -> [K] {
   stack.flat_map(layer => layer.keys())
 }
 
 // Whether the last change to a field gives it a value.
-spec fn is_filled<K: FieldKey, V: Owned + Copy>(changes: [Change<K, V>], key: K) -> Bool {
+spec fn is_filled<K: FieldKey, V: Equal + Owned + Copy>(changes: [Change<K, V>], key: K) -> Bool {
   last = changes.last() else return false
   if key_of(last) == key {
     last is not :unset(_)
@@ -500,22 +569,28 @@ spec fn is_filled<K: FieldKey, V: Owned + Copy>(changes: [Change<K, V>], key: K)
 }
 
 // The value that a field was last set to, or the items that were appended since it was last unset.
-spec fn values_given<K: FieldKey, V: Owned + Copy>(changes: [Change<K, V>], key: K) -> [V] {
+spec fn values_given<K: FieldKey, V: Equal + Owned + Copy>(changes: [Change<K, V>], key: K) -> [V] {
   last = changes.last() else return []
   before = values_given(changes[..changes.size - 1], key)
   if key_of(last) == key { values_after(before, last) } else { before }
 }
 
-spec fn values_after<K: FieldKey, V: Owned + Copy>(before: [V], change: Change<K, V>) -> [V] {
+spec fn values_after<K: FieldKey, V: Equal + Owned + Copy>(
+  before: [V],
+  change: Change<K, V>,
+) -> [V] {
   match change {
     :set(_, value) => [value]
     :append(_, items) => before + items
     :unset(_) => []
+    :withdraw(_, item) => before.filter(other => other != item)
   }
 }
 
 // Why the first bad change is refused, or none if they're all good.
-spec fn first_mistake<K: FieldKey, V: Owned + Copy>(changes: [Change<K, V>]) -> Mistake<K>? {
+spec fn first_mistake<K: FieldKey, V: Equal + Owned + Copy>(
+  changes: [Change<K, V>],
+) -> Mistake<K>? {
   last = changes.last() else return none
   before = changes[..changes.size - 1]
   if first_mistake(before) is some(mistake) { return mistake }
@@ -523,12 +598,13 @@ spec fn first_mistake<K: FieldKey, V: Owned + Copy>(changes: [Change<K, V>]) -> 
     :set(key, _) if key.merge_rule() is :append => :needs_append(key)
     :set(key, _) if key.merge_rule() is :combine and is_filled(before, key) => :set_twice(key)
     :append(key, _) if key.merge_rule() is not :append => :needs_set(key)
+    :withdraw(key, _) if key.merge_rule() is not :append => :needs_list(key)
     else => none
   }
 }
 
 // A new layer's field has a value if its last change gives it one, and holds just what was given.
-spec fn has_values_given<K: FieldKey, V: Owned + Copy, Name: Owned + Copy>(
+spec fn has_values_given<K: FieldKey, V: Equal + Owned + Copy, Name: Owned + Copy>(
   changes: [Change<K, V>],
   key: K,
   found: Field<V, Name>?,
@@ -539,7 +615,7 @@ spec fn has_values_given<K: FieldKey, V: Owned + Copy, Name: Owned + Copy>(
 
 // A new layer has just the fields that its changes mention. It names itself once for each that has
 // a value, and remembers each that it unset.
-spec fn is_record_of<K: FieldKey, V: Owned + Copy, Name: Owned + Copy>(
+spec fn is_record_of<K: FieldKey, V: Equal + Owned + Copy, Name: Owned + Copy>(
   changes: [Change<K, V>],
   name: Name,
   key: K,
@@ -556,7 +632,7 @@ spec fn is_record_of<K: FieldKey, V: Owned + Copy, Name: Owned + Copy>(
 }
 
 // What merging does to one field, where none stands for a field that isn't mentioned.
-spec fn is_merge_of<K: FieldKey, V: Owned + Copy, Name: Owned + Copy, E>(
+spec fn is_merge_of<K: FieldKey, V: Equal + Owned + Copy, Name: Owned + Copy, E>(
   key: K,
   earlier: Field<V, Name>?,
   later: Field<V, Name>?,
@@ -585,7 +661,7 @@ spec fn is_merge_of<K: FieldKey, V: Owned + Copy, Name: Owned + Copy, E>(
 
 // How `combine` fails on the values that a merge has to combine, or none if there aren't two or it
 // succeeds.
-spec fn failure_of<K: FieldKey, V: Owned + Copy, Name: Owned + Copy, E>(
+spec fn failure_of<K: FieldKey, V: Equal + Owned + Copy, Name: Owned + Copy, E>(
   key: K,
   earlier: Field<V, Name>?,
   later: Field<V, Name>?,
@@ -603,7 +679,7 @@ spec fn failure_of<K: FieldKey, V: Owned + Copy, Name: Owned + Copy, E>(
 }
 
 // The position of the last layer that unsets or replaces a field, or 0 if none does.
-spec fn first_visible<K: FieldKey, V: Owned + Copy, Name: Owned + Copy>(
+spec fn first_visible<K: FieldKey, V: Equal + Owned + Copy, Name: Owned + Copy>(
   stack: [Layer<K, V, Name>],
   key: K,
 ) -> Int {
@@ -619,7 +695,7 @@ spec fn first_visible<K: FieldKey, V: Owned + Copy, Name: Owned + Copy>(
 }
 
 // A field's contributors, and its items if it's a list, are those of the visible layers in order.
-spec fn is_made_from<K: FieldKey, V: Owned + Copy, Name: Owned + Copy>(
+spec fn is_made_from<K: FieldKey, V: Equal + Owned + Copy, Name: Owned + Copy>(
   key: K,
   visible: [Layer<K, V, Name>],
   merged: Layer<K, V, Name>,
@@ -630,7 +706,7 @@ spec fn is_made_from<K: FieldKey, V: Owned + Copy, Name: Owned + Copy>(
 }
 
 // The values that some layers give a field, combined from first to last, or none if they give none.
-spec fn combined_value<K: FieldKey, V: Owned + Copy, Name: Owned + Copy, E>(
+spec fn combined_value<K: FieldKey, V: Equal + Owned + Copy, Name: Owned + Copy, E>(
   key: K,
   visible: [Layer<K, V, Name>],
   combine: pure fn(K, V, V) -> V fails E,
@@ -641,7 +717,7 @@ spec fn combined_value<K: FieldKey, V: Owned + Copy, Name: Owned + Copy, E>(
   if before is some(earlier) { combine(key, earlier, later) } else { later }
 }
 
-spec fn has_value_from<K: FieldKey, V: Owned + Copy, Name: Owned + Copy, E>(
+spec fn has_value_from<K: FieldKey, V: Equal + Owned + Copy, Name: Owned + Copy, E>(
   key: K,
   visible: [Layer<K, V, Name>],
   merged: Layer<K, V, Name>,
@@ -653,7 +729,7 @@ spec fn has_value_from<K: FieldKey, V: Owned + Copy, Name: Owned + Copy, E>(
 }
 
 // The name in the last unset of a field, anywhere in a stack.
-spec fn last_unset<K: FieldKey, V: Owned + Copy, Name: Owned + Copy>(
+spec fn last_unset<K: FieldKey, V: Equal + Owned + Copy, Name: Owned + Copy>(
   stack: [Layer<K, V, Name>],
   key: K,
 ) -> Name? {
@@ -661,14 +737,14 @@ spec fn last_unset<K: FieldKey, V: Owned + Copy, Name: Owned + Copy>(
   last.unset_by(key) else last_unset(stack[..stack.size - 1], key)
 }
 
-spec fn is_unset_in<K: FieldKey, V: Owned + Copy, Name: Owned + Copy>(
+spec fn is_unset_in<K: FieldKey, V: Equal + Owned + Copy, Name: Owned + Copy>(
   stack: [Layer<K, V, Name>],
   key: K,
 ) -> Bool {
   stack.any(layer => layer.unset_by(key) is not none)
 }
 
-spec fn remembers<K: FieldKey, V: Owned + Copy, Name: Owned + Copy>(
+spec fn remembers<K: FieldKey, V: Equal + Owned + Copy, Name: Owned + Copy>(
   key: K,
   stack: [Layer<K, V, Name>],
   merged: Layer<K, V, Name>,
@@ -686,7 +762,7 @@ internal spec data Summary<V, Name> {
   unset_by: Name? = none,
 }
 
-internal spec fn summary<V: Owned + Copy, Name: Owned + Copy>(
+internal spec fn summary<V: Equal + Owned + Copy, Name: Owned + Copy>(
   found: Field<V, Name>?,
 ) -> Summary<V, Name> {
   field = found else return Summary {}
@@ -699,7 +775,7 @@ internal spec fn summary<V: Owned + Copy, Name: Owned + Copy>(
 }
 
 // What merging does to one field's summary.
-internal spec fn overlaid<K: FieldKey, V: Owned + Copy, Name: Owned + Copy, E>(
+internal spec fn overlaid<K: FieldKey, V: Equal + Owned + Copy, Name: Owned + Copy, E>(
   key: K,
   below: Summary<V, Name>,
   above: Summary<V, Name>,
@@ -724,7 +800,7 @@ internal spec fn overlaid<K: FieldKey, V: Owned + Copy, Name: Owned + Copy, E>(
 
 // One field of a stack, with each layer laid over those before it. Nothing beneath an unset is
 // looked at, so it can't cause a failure.
-internal spec fn stacked<K: FieldKey, V: Owned + Copy, Name: Owned + Copy, E>(
+internal spec fn stacked<K: FieldKey, V: Equal + Owned + Copy, Name: Owned + Copy, E>(
   key: K,
   stack: [Layer<K, V, Name>],
   combine: pure fn(K, V, V) -> V fails E,
@@ -735,7 +811,7 @@ internal spec fn stacked<K: FieldKey, V: Owned + Copy, Name: Owned + Copy, E>(
   overlaid(key, stacked(key, stack[..stack.size - 1], combine), above, combine)
 }
 
-spec fn is_stack_of<K: FieldKey, V: Owned + Copy, Name: Owned + Copy, E>(
+spec fn is_stack_of<K: FieldKey, V: Equal + Owned + Copy, Name: Owned + Copy, E>(
   key: K,
   stack: [Layer<K, V, Name>],
   merged: Layer<K, V, Name>,

@@ -71,6 +71,8 @@ test "each mistake names its key, and says what's wrong" {
     == "paths is a list, so it's appended to and can't be set"
   expect "{Mistake.set_twice(Setting.prefix)}"
     == "prefix is combined, so one layer can give it only one value"
+  expect "{Mistake.needs_list(Setting.color)}"
+    == "color isn't a list, so nothing can be withdrawn from it"
 }
 
 // If these returned none, a caller who used the wrong reader would take the field to be unset.

@@ -7,7 +7,7 @@ import ./layers {
 
 part proofs/stacks
 
-pub proof fn merging_is_associative<K: FieldKey, V: Owned + Copy, Name: Owned + Copy>(
+pub proof fn merging_is_associative<K: FieldKey, V: Equal + Owned + Copy, Name: Owned + Copy>(
   a: Layer<K, V, Name>,
   b: Layer<K, V, Name>,
   c: Layer<K, V, Name>,
@@ -27,7 +27,7 @@ pub proof fn merging_is_associative<K: FieldKey, V: Owned + Copy, Name: Owned + 
 }
 
 // The spec's law: any run of adjacent layers, even an empty one, can be merged ahead of time.
-pub proof fn any_run_can_be_merged_first<K: FieldKey, V: Owned + Copy, Name: Owned + Copy, E>(
+pub proof fn any_run_can_be_merged_first<K: FieldKey, V: Equal + Owned + Copy, Name: Owned + Copy, E>(
   stack: [Layer<K, V, Name>],
   start: Int,
   end: Int,
@@ -56,7 +56,7 @@ pub proof fn any_run_can_be_merged_first<K: FieldKey, V: Owned + Copy, Name: Own
 }
 
 // Doing so doesn't change the order of the keys either.
-pub proof fn any_run_keeps_the_order_of_keys<K: FieldKey, V: Owned + Copy, Name: Owned + Copy, E>(
+pub proof fn any_run_keeps_the_order_of_keys<K: FieldKey, V: Equal + Owned + Copy, Name: Owned + Copy, E>(
   stack: [Layer<K, V, Name>],
   start: Int,
   end: Int,
@@ -76,7 +76,7 @@ pub proof fn any_run_keeps_the_order_of_keys<K: FieldKey, V: Owned + Copy, Name:
 }
 
 // Putting a layer on top of a stack is one `merge`, whatever `combine` does.
-pub proof fn stacking_is_merging<K: FieldKey, V: Owned + Copy, Name: Owned + Copy, E>(
+pub proof fn stacking_is_merging<K: FieldKey, V: Equal + Owned + Copy, Name: Owned + Copy, E>(
   stack: [Layer<K, V, Name>],
   key: K,
   combine: pure fn(K, V, V) -> V fails E,
@@ -110,7 +110,7 @@ pub proof fn stacking_is_merging<K: FieldKey, V: Owned + Copy, Name: Owned + Cop
 }
 
 // A stack can be cut anywhere, and its two parts joined by `merge`.
-pub proof fn parts_can_be_merged<K: FieldKey, V: Owned + Copy, Name: Owned + Copy, E>(
+pub proof fn parts_can_be_merged<K: FieldKey, V: Equal + Owned + Copy, Name: Owned + Copy, E>(
   stack: [Layer<K, V, Name>],
   cut: Int,
   key: K,
@@ -141,7 +141,7 @@ pub proof fn parts_can_be_merged<K: FieldKey, V: Owned + Copy, Name: Owned + Cop
   }
 }
 
-pub proof fn empty_layer_changes_nothing<K: FieldKey, V: Owned + Copy, Name: Owned + Copy, E>(
+pub proof fn empty_layer_changes_nothing<K: FieldKey, V: Equal + Owned + Copy, Name: Owned + Copy, E>(
   layer: Layer<K, V, Name>,
   key: K,
   combine: pure fn(K, V, V) -> V fails E,
@@ -161,7 +161,7 @@ pub proof fn empty_layer_changes_nothing<K: FieldKey, V: Owned + Copy, Name: Own
 
 // Once a layer unsets a field, nothing beneath it can be seen, whatever is merged over that layer
 // ahead of time.
-pub proof fn unset_values_never_return<K: FieldKey, V: Owned + Copy, Name: Owned + Copy>(
+pub proof fn unset_values_never_return<K: FieldKey, V: Equal + Owned + Copy, Name: Owned + Copy>(
   beneath: Layer<K, V, Name>,
   unsetting: Layer<K, V, Name>,
   refilling: Layer<K, V, Name>,
@@ -177,7 +177,7 @@ pub proof fn unset_values_never_return<K: FieldKey, V: Owned + Copy, Name: Owned
 }
 
 // Nor can it be seen in a stack of any depth: the field is the same without the layers beneath.
-pub proof fn unset_hides_the_stack_beneath<K: FieldKey, V: Owned + Copy, Name: Owned + Copy, E>(
+pub proof fn unset_hides_the_stack_beneath<K: FieldKey, V: Equal + Owned + Copy, Name: Owned + Copy, E>(
   stack: [Layer<K, V, Name>],
   at: Int,
   key: K,
@@ -198,7 +198,7 @@ pub proof fn unset_hides_the_stack_beneath<K: FieldKey, V: Owned + Copy, Name: O
 
 // Every call returns or fails, as long as the user's own functions do. These claims aren't on the
 // calls themselves, where they'd be false in any program whose `combine` can overflow.
-pub fn building_always_ends<K: FieldKey, V: Owned + Copy, Name: Owned + Copy>(
+pub fn building_always_ends<K: FieldKey, V: Equal + Owned + Copy, Name: Owned + Copy>(
   name: Name,
   take changes: List<Change<K, V>>,
 ) -> Layer<K, V, Name> {
@@ -208,7 +208,7 @@ pub fn building_always_ends<K: FieldKey, V: Owned + Copy, Name: Owned + Copy>(
   Layer.of(name, changes)
 }
 
-pub fn merging_always_ends<K: FieldKey, V: Owned + Copy, Name: Owned + Copy, E>(
+pub fn merging_always_ends<K: FieldKey, V: Equal + Owned + Copy, Name: Owned + Copy, E>(
   take earlier: Layer<K, V, Name>,
   later: Layer<K, V, Name>,
   combine: pure fn(K, V, V) -> V fails E,
@@ -219,7 +219,7 @@ pub fn merging_always_ends<K: FieldKey, V: Owned + Copy, Name: Owned + Copy, E>(
   merge(earlier, later, combine)
 }
 
-pub fn stacking_always_ends<K: FieldKey, V: Owned + Copy, Name: Owned + Copy, E>(
+pub fn stacking_always_ends<K: FieldKey, V: Equal + Owned + Copy, Name: Owned + Copy, E>(
   stack: [Layer<K, V, Name>],
   combine: pure fn(K, V, V) -> V fails E,
 ) -> Layer<K, V, Name> fails E {
@@ -229,14 +229,17 @@ pub fn stacking_always_ends<K: FieldKey, V: Owned + Copy, Name: Owned + Copy, E>
   merge_all(stack, combine)
 }
 
-spec fn is_associative<K: FieldKey, V: Owned + Copy>(key: K, total: pure fn(K, V, V) -> V) -> Bool {
+spec fn is_associative<K: FieldKey, V: Equal + Owned + Copy>(
+  key: K,
+  total: pure fn(K, V, V) -> V,
+) -> Bool {
   every x: V, y: V, z: V {
     identical(total(key, total(key, x, y), z), total(key, x, total(key, y, z)))
   }
 }
 
 // Wherever `combine` succeeds, it gives what `total` does, as a checked sum does a wrapping one.
-spec fn agrees_with<K: FieldKey, V: Owned + Copy, E>(
+spec fn agrees_with<K: FieldKey, V: Equal + Owned + Copy, E>(
   key: K,
   combine: pure fn(K, V, V) -> V fails E,
   total: pure fn(K, V, V) -> V,

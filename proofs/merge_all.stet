@@ -2,7 +2,7 @@
 part of layers
 
 // The three steps say what one pass of the loop does, where `below` is the layers before `at`.
-proof fn success_step<K: FieldKey, V: Owned + Copy, Name: Owned + Copy, E>(
+proof fn success_step<K: FieldKey, V: Equal + Owned + Copy, Name: Owned + Copy, E>(
   key: K,
   stack: [Layer<K, V, Name>],
   at: Int,
@@ -16,7 +16,7 @@ proof fn success_step<K: FieldKey, V: Owned + Copy, Name: Owned + Copy, E>(
   claim is_stack_of(key, stack[..at + 1], merged, combine)
 }
 
-proof fn failure_step<K: FieldKey, V: Owned + Copy, Name: Owned + Copy, E>(
+proof fn failure_step<K: FieldKey, V: Equal + Owned + Copy, Name: Owned + Copy, E>(
   key: K,
   stack: [Layer<K, V, Name>],
   at: Int,
@@ -34,7 +34,7 @@ proof fn failure_step<K: FieldKey, V: Owned + Copy, Name: Owned + Copy, E>(
   }
 }
 
-proof fn keys_step<K: FieldKey, V: Owned + Copy, Name: Owned + Copy>(
+proof fn keys_step<K: FieldKey, V: Equal + Owned + Copy, Name: Owned + Copy>(
   stack: [Layer<K, V, Name>],
   at: Int,
   below: Layer<K, V, Name>,
@@ -60,7 +60,7 @@ proof fn mentions_join<K: FieldKey>(before: [K], keys: [K], is_new: fn(K) -> Boo
 }
 
 // The loop only keeps track of `stacked`, and the claims about the visible layers follow from that.
-proof fn stack_is_explained<K: FieldKey, V: Owned + Copy, Name: Owned + Copy, E>(
+proof fn stack_is_explained<K: FieldKey, V: Equal + Owned + Copy, Name: Owned + Copy, E>(
   key: K,
   stack: [Layer<K, V, Name>],
   merged: Layer<K, V, Name>,
@@ -76,7 +76,7 @@ proof fn stack_is_explained<K: FieldKey, V: Owned + Copy, Name: Owned + Copy, E>
   stacked_history(key, stack, combine)
 }
 
-proof fn stacked_lists<K: FieldKey, V: Owned + Copy, Name: Owned + Copy, E>(
+proof fn stacked_lists<K: FieldKey, V: Equal + Owned + Copy, Name: Owned + Copy, E>(
   key: K,
   stack: [Layer<K, V, Name>],
   combine: pure fn(K, V, V) -> V fails E,
@@ -91,7 +91,7 @@ proof fn stacked_lists<K: FieldKey, V: Owned + Copy, Name: Owned + Copy, E>(
   if stack.size > 0 { stacked_lists(key, stack[..stack.size - 1], combine) }
 }
 
-proof fn stacked_value<K: FieldKey, V: Owned + Copy, Name: Owned + Copy, E>(
+proof fn stacked_value<K: FieldKey, V: Equal + Owned + Copy, Name: Owned + Copy, E>(
   key: K,
   stack: [Layer<K, V, Name>],
   combine: pure fn(K, V, V) -> V fails E,
@@ -109,7 +109,7 @@ proof fn stacked_value<K: FieldKey, V: Owned + Copy, Name: Owned + Copy, E>(
   if stack.size > 0 { stacked_value(key, stack[..stack.size - 1], combine) }
 }
 
-proof fn stacked_history<K: FieldKey, V: Owned + Copy, Name: Owned + Copy, E>(
+proof fn stacked_history<K: FieldKey, V: Equal + Owned + Copy, Name: Owned + Copy, E>(
   key: K,
   stack: [Layer<K, V, Name>],
   combine: pure fn(K, V, V) -> V fails E,

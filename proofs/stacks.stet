@@ -3,7 +3,7 @@ part of proved
 
 // A stack that doesn't fail has the same field under `total`, so the other lemmas needn't consider
 // failures.
-proof fn stack_agrees<K: FieldKey, V: Owned + Copy, Name: Owned + Copy, E>(
+proof fn stack_agrees<K: FieldKey, V: Equal + Owned + Copy, Name: Owned + Copy, E>(
   key: K,
   stack: [Layer<K, V, Name>],
   combine: pure fn(K, V, V) -> V fails E,
@@ -17,7 +17,7 @@ proof fn stack_agrees<K: FieldKey, V: Owned + Copy, Name: Owned + Copy, E>(
   if stack.size > 0 { stack_agrees(key, stack[..stack.size - 1], combine, total) }
 }
 
-proof fn overlaying_is_associative<K: FieldKey, V: Owned + Copy, Name: Owned + Copy>(
+proof fn overlaying_is_associative<K: FieldKey, V: Equal + Owned + Copy, Name: Owned + Copy>(
   key: K,
   a: Summary<V, Name>,
   b: Summary<V, Name>,
@@ -32,7 +32,7 @@ proof fn overlaying_is_associative<K: FieldKey, V: Owned + Copy, Name: Owned + C
 }
 
 // A stack's field is that of its upper part, laid over that of its lower part.
-proof fn stack_splits<K: FieldKey, V: Owned + Copy, Name: Owned + Copy>(
+proof fn stack_splits<K: FieldKey, V: Equal + Owned + Copy, Name: Owned + Copy>(
   key: K,
   lower: [Layer<K, V, Name>],
   upper: [Layer<K, V, Name>],
@@ -58,7 +58,7 @@ proof fn stack_splits<K: FieldKey, V: Owned + Copy, Name: Owned + Copy>(
   }
 }
 
-proof fn run_is_replaceable<K: FieldKey, V: Owned + Copy, Name: Owned + Copy>(
+proof fn run_is_replaceable<K: FieldKey, V: Equal + Owned + Copy, Name: Owned + Copy>(
   key: K,
   stack: [Layer<K, V, Name>],
   start: Int,
@@ -84,7 +84,7 @@ proof fn run_is_replaceable<K: FieldKey, V: Owned + Copy, Name: Owned + Copy>(
 }
 
 // A field has the kind of value that its rule calls for, so its summary loses nothing.
-proof fn summary_says_all<K: FieldKey, V: Owned + Copy, Name: Owned + Copy>(
+proof fn summary_says_all<K: FieldKey, V: Equal + Owned + Copy, Name: Owned + Copy>(
   key: K,
   a: Layer<K, V, Name>,
   b: Layer<K, V, Name>,
@@ -93,7 +93,7 @@ proof fn summary_says_all<K: FieldKey, V: Owned + Copy, Name: Owned + Copy>(
   claim identical(a.field(key), b.field(key))
 }
 
-proof fn unset_restarts<K: FieldKey, V: Owned + Copy, Name: Owned + Copy, E>(
+proof fn unset_restarts<K: FieldKey, V: Equal + Owned + Copy, Name: Owned + Copy, E>(
   key: K,
   stack: [Layer<K, V, Name>],
   at: Int,
@@ -107,7 +107,7 @@ proof fn unset_restarts<K: FieldKey, V: Owned + Copy, Name: Owned + Copy, E>(
   if at < stack.size - 1 { unset_restarts(key, stack[..stack.size - 1], at, combine) }
 }
 
-proof fn merge_overlays<K: FieldKey, V: Owned + Copy, Name: Owned + Copy, E>(
+proof fn merge_overlays<K: FieldKey, V: Equal + Owned + Copy, Name: Owned + Copy, E>(
   key: K,
   earlier: Layer<K, V, Name>,
   later: Layer<K, V, Name>,
@@ -134,7 +134,7 @@ proof fn repeats_are_ignored<K: FieldKey>(before: [K], keys: [K], after: [K]) {
   }
 }
 
-proof fn run_keeps_mentions<K: FieldKey, V: Owned + Copy, Name: Owned + Copy>(
+proof fn run_keeps_mentions<K: FieldKey, V: Equal + Owned + Copy, Name: Owned + Copy>(
   stack: [Layer<K, V, Name>],
   start: Int,
   end: Int,

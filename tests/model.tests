@@ -99,6 +99,7 @@ fn expect_model(merged: Layer<Key, Text, Int>, plans: [Plan]) {
   for key in Key.all {
     expect merged.field(key) == expected_field(plans, key)
     expect merged.breakdown(key) == expected_breakdown(plans, key)
+    expect merged.withdrawals(key).is_empty()
   }
 
   expect merged.keys() == expected_keys(plans)
@@ -236,6 +237,7 @@ fn expected_mistake(before: [Change<Key, Text>], change: Change<Key, Text>) -> M
       if previous is some(:set(_, _)) { :set_twice(key) } else { none }
     }
     :append(key, _) if key is not :appended => :needs_set(key)
+    :withdraw(key, _) if key is not :appended => :needs_list(key)
     else => none
   }
 }
@@ -260,7 +262,15 @@ test "a layer acts like a stack with one layer for each change" (offered: List<C
   merged = merge_all(stack, combine)
   expect layer.keys() == merged.keys()
   for key in merged.keys() {
-    field = try merged.field(key)
+    var field = copy (try merged.field(key))
+
+    // In a stack, an empty list is a layer of its own. Here it goes with the items beside it.
+    if field.value is some(:list([])) and merged.withdrawals(key).any(made => made.removed > 0) {
+      field.value = none
+      field.contributors = []
+    }
+
+    expect layer.withdrawals(key) == merged.withdrawals(key)
     expect layer.field(key) == Field { ..field, contributors: field.contributors.first_items(1) }
     expect layer.breakdown(key)
       == if field.value is some(value) { [Contribution { layer: 7, value }] } else { [] }

@@ -1,5 +1,5 @@
 // Worked examples of breakdowns and withdrawals, each tried in every grouping of its layers.
-import layers { Contribution, FieldKey, Layer, Rule, merge, merge_all }
+import layers { Change, Contribution, Field, FieldKey, Layer, Rule, Withdrawal, merge, merge_all }
 
 table Term | rule: Rule {
   fees     | :append
@@ -37,6 +37,10 @@ fn gave_items(layer: Text, items: List<Int>) -> Contribution<Int, Text> {
   Contribution { layer, value: :list(items) }
 }
 
+fn withdrew(layer: Text, item: Int, removed: Int) -> Withdrawal<Int, Text> {
+  Withdrawal { item, layer, removed }
+}
+
 test "a replaced field is itemized by its winner, and a combined one by each layer's own value" {
   terms = resolve([
     Terms.of("standard", [:set(:price, 900), :set(:discount, 5)]),
@@ -49,6 +53,7 @@ test "a replaced field is itemized by its winner, and a combined one by each lay
   expect terms.breakdown(:discount)
     == [gave("standard", 5), gave("regional", 0), gave("customer", 10)]
   expect terms.breakdown(:fees).is_empty()
+  expect terms.withdrawals(each(Term.all)).is_empty()
 }
 
 test "a list has one entry for each layer, even where two share a name" {
@@ -66,4 +71,145 @@ test "layers that differ only in a breakdown aren't equal" {
   one = resolve([Terms.of("a", [:set(:discount, 1)]), Terms.of("b", [:set(:discount, 2)])])
   other = resolve([Terms.of("a", [:set(:discount, 2)]), Terms.of("b", [:set(:discount, 1)])])
   expect one.field(:discount) == other.field(:discount) and one != other
+}
+
+test "a withdrawal removes every equal item beneath it, and the rest keep their sources" {
+  terms = resolve([
+    Terms.of("standard", [:append(:fees, [50, 7, 50])]),
+    Terms.of("regional", [:append(:fees, [20, 50])]),
+    Terms.of("customer", [:withdraw(:fees, 50)]),
+  ])
+
+  expect terms.items(:fees) == [7, 20] and terms.contributors(:fees) == ["standard", "regional"]
+  expect terms.breakdown(:fees) == [gave_items("standard", [7]), gave_items("regional", [20])]
+  expect terms.withdrawals(:fees) == [withdrew("customer", 50, 3)]
+  expect terms.unset_by(:fees) is none
+}
+
+test "an item that's appended afterward stays, and a merged run goes on withdrawing" {
+  standard = Terms.of("standard", [:append(:fees, [50, 7])])
+  regional = Terms.of("regional", [:withdraw(:fees, 50), :withdraw(:fees, 9)])
+  customer = Terms.of("customer", [:append(:fees, [50, 9])])
+
+  terms = resolve([standard, regional, customer])
+  expect terms.items(:fees) == [7, 50, 9]
+  expect terms.breakdown(:fees) == [gave_items("standard", [7]), gave_items("customer", [50, 9])]
+  expect terms.withdrawals(:fees) == [withdrew("regional", 50, 1), withdrew("regional", 9, 0)]
+
+  run = merge(regional, customer, add)
+  expect run.items(:fees) == [50, 9]
+  expect run.withdrawals(:fees) == [withdrew("regional", 50, 0), withdrew("regional", 9, 0)]
+  expect merge(standard, run, add) == terms
+}
+
+test "a list that loses every item has no value, unless some layer gave an empty one" {
+  stack = [
+    Terms.of("standard", [:append(:fees, [50])]),
+    Terms.of("regional", [:withdraw(:fees, 50)]),
+    Terms.of("customer", [:withdraw(:fees, 50)]),
+  ]
+
+  terms = resolve(stack)
+  expect terms.field(:fees) == Field {} and terms.items(:fees) is none
+  expect terms.breakdown(:fees).is_empty() and terms.keys() == [:fees]
+  expect terms.withdrawals(:fees) == [withdrew("regional", 50, 1), withdrew("customer", 50, 0)]
+
+  based = resolve([Terms.of("base", [:append(:fees, [])])] + stack)
+  expect based.items(:fees) is some([]) and based.breakdown(:fees) == [gave_items("base", [])]
+}
+
+test "a withdrawal reaches the earlier changes of its own layer" {
+  standard = Terms.of("standard", [:append(:fees, [50, 7])])
+  customer =
+    Terms.of("customer", [:append(:fees, [50, 3]), :withdraw(:fees, 50), :append(:fees, [50])])
+
+  terms = resolve([standard, customer])
+  expect terms.items(:fees) == [7, 3, 50]
+  expect terms.breakdown(:fees) == [gave_items("standard", [7]), gave_items("customer", [3, 50])]
+  expect terms.withdrawals(:fees) == [withdrew("customer", 50, 2)]
+  expect customer.withdrawals(:fees) == [withdrew("customer", 50, 1)]
+}
+
+test "an unset discards the withdrawals beneath it, and hides its items from those above" {
+  terms = resolve([
+    Terms.of("standard", [:append(:fees, [50, 7])]),
+    Terms.of("regional", [:withdraw(:fees, 7)]),
+    Terms.of("promo", [:unset(:fees), :append(:fees, [50, 20])]),
+    Terms.of("customer", [:withdraw(:fees, 50)]),
+  ])
+
+  expect terms.items(:fees) == [20] and terms.unset_by(:fees) == "promo"
+  expect terms.breakdown(:fees) == [gave_items("promo", [20])]
+  expect terms.withdrawals(:fees) == [withdrew("customer", 50, 1)]
+}
+
+test "of layers with the same name, only the one that's emptied is dropped" {
+  terms = resolve([
+    Terms.of("file", [:append(:fees, [1])]),
+    Terms.of("file", [:append(:fees, [2])]),
+    Terms.of("file", [:append(:fees, [1, 3])]),
+    Terms.of("flags", [:withdraw(:fees, 1)]),
+  ])
+
+  expect terms.items(:fees) == [2, 3] and terms.contributors(:fees) == ["file", "file"]
+  expect terms.breakdown(:fees) == [gave_items("file", [2]), gave_items("file", [3])]
+  expect terms.withdrawals(:fees) == [withdrew("flags", 1, 2)]
+}
+
+test "only a list can be withdrawn from, and the first mistake is still the one reported" {
+  expect Terms.of("customer", [:withdraw(:price, 900)]) fails :needs_list(:price)
+  expect Terms.of("customer", [:withdraw(:discount, 5)]) fails :needs_list(:discount)
+  expect Terms.of("customer", [:set(:fees, 1), :withdraw(:price, 900)]) fails :needs_append(:fees)
+}
+
+test "a layer that withdraws all its own items isn't a contributor, even with an empty list" {
+  var changes: List<Change<Term, Int>> = [:append(:fees, [50]), :withdraw(:fees, 50)]
+  changes.insert(each(0..=2), :append(:fees, []))
+  expect Terms.of("customer", changes).field(:fees) == Field {}
+
+  // An unset starts it afresh.
+  afresh = Terms.of("customer", changes + [:unset(:fees), :append(:fees, [])])
+  expect afresh.breakdown(:fees) == [gave_items("customer", [])]
+}
+
+test "a layer that gives only an empty list is a contributor, whatever it withdraws" {
+  terms = resolve([
+    Terms.of("standard", [:append(:fees, [50])]),
+    Terms.of("customer", [:withdraw(:fees, 50), :append(:fees, []), :withdraw(:fees, 50)]),
+  ])
+
+  expect terms.items(:fees) is some([]) and terms.contributors(:fees) == ["customer"]
+}
+
+test "layers that differ only in a withdrawal aren't equal" {
+  waiver = Terms.of("customer", [:withdraw(:fees, 50)])
+  expect waiver != Terms.of("customer", [:withdraw(:fees, 7)])
+  expect waiver != Terms.of("regional", [:withdraw(:fees, 50)])
+  expect waiver != Terms.of("customer", [:append(:fees, [50]), :withdraw(:fees, 50)])
+}
+
+test "floats match by their own equality" {
+  nan = 0.0 / 0.0
+  standard = Layer<Term, F64, Text>.of("standard", [:append(:fees, [-0.0, nan, 1.5, 0.0])])
+  customer = Layer<Term, F64, Text>.of("customer", [:withdraw(:fees, 0.0), :withdraw(:fees, nan)])
+  terms = merge(standard, customer, (_key, _earlier, later) => later)
+  expect terms.items(:fees) is some([first, second]) and first.is_nan() and second == 1.5
+  expect terms.withdrawals(:fees).map(withdrawal => withdrawal.removed) == [2, 0]
+}
+
+// A charge is the same one whatever its amount.
+type Charge { code: Text, amount: F64 }
+
+Charge is Equal {
+  fn equals(self, other: Charge) -> Bool { @code == other.code }
+}
+
+test "so do values whose type says when two are equal" {
+  charges = [Charge { code: "post", amount: 2.5 }, Charge { code: "wrap", amount: 2.5 }]
+  terms = Layer<Term, Charge, Text>.of("customer", [
+    :append(:fees, charges),
+    :withdraw(:fees, Charge { code: "post", amount: 0.0 }),
+  ])
+
+  expect terms.items(:fees) is some([kept]) and kept.code == "wrap"
 }
