@@ -50,11 +50,14 @@ pub data Contribution<V, Name> { layer: Name, value: Value<V> }
 // An item that a layer withdrew from a list, and how many equal items that removed.
 pub data Withdrawal<V, Name> { item: V, layer: Name, removed: Int }
 
-// All that a layer knows about one field. The field repeats some of its breakdown, so that reading
-// either one copies nothing.
+// All that a layer knows about one field.
 data Ledger<V, Name> {
   field: Field<V, Name> = Field {},
-  breakdown: List<Contribution<V, Name>> = [],
+  // For a list, how many of its items each contributor has. If each had a list of its own, visiting
+  // those would make a withdrawal several times slower.
+  sizes: List<Size> = [],
+  // For any other field, each contributor's own value.
+  values: List<V> = [],
   // Those since the last unset. They've been applied to the items here, and a later merge still has
   // to apply them to whatever is beneath.
   withdrawals: List<Withdrawal<V, Name>> = [],
@@ -122,7 +125,9 @@ pub fn Layer.of(name: Name, take changes: List<Change<K, V>>) -> Layer<K, V, Nam
           fail Mistake.set_twice(key)
         }
 
-        ledger.fill(name, :single(value))
+        ledger.values = [value]
+        ledger.field.contributors = [name]
+        ledger.field.value = :single(value)
       }
       :append(key, items) => {
         if key.merge_rule() is not :append { fail Mistake.needs_set(key) }
@@ -149,17 +154,6 @@ pub fn Layer.of(name: Name, take changes: List<Change<K, V>>) -> Layer<K, V, Nam
   Layer { fields }
 }
 
-// Makes one layer the field's only contributor.
-fn Ledger.fill<V: Equal + Owned + Copy, Name: Owned + Copy>(
-  edit self,
-  name: Name,
-  take value: Value<V>,
-) {
-  @breakdown = [Contribution { layer: name, value }]
-  @field.contributors = [name]
-  @field.value = value
-}
-
 // Appends to a list of the layer that's being built, which has no other contributor.
 fn Ledger.add_items<V: Equal + Owned + Copy, Name: Owned + Copy>(
   edit self,
@@ -167,42 +161,40 @@ fn Ledger.add_items<V: Equal + Owned + Copy, Name: Owned + Copy>(
   take items: List<V>,
 ) {
   if edit @field.value is some(:list(so_far)) {
-    if edit @breakdown[0].value is :list(given) { given.extend(items) }
     so_far.append(items)
+    @sizes[0] = so_far.size
     return
   }
 
   // A layer that has withdrawn all its own items didn't give only an empty list.
   if items.is_empty() and @withdrawals.any(withdrawal => withdrawal.removed > 0) { return }
-  @fill(name, :list(items))
+  @sizes = [items.size]
+  @field.contributors = [name]
+  @field.value = :list(items)
 }
 
 // Removes every equal item, and each contributor whose last item that takes. Returns how many items
 // it removed. Nothing is copied, since a long list may meet many withdrawals.
 fn Ledger.remove<V: Equal + Owned + Copy, Name: Owned + Copy>(edit self, item: V) -> Int {
   some(:list(items)) = edit @field.value else return 0
-  size_before = items.size
-  items.retain(other => other != item)
-  removed = size_before - items.size
+  removed = items.count(other => other == item)
   if removed == 0 { return 0 }
 
   names = replace(edit @field.contributors, [])
+  sizes = replace(edit @sizes, [])
+  var start = 0
   for at, name in take names {
-    if not @breakdown[at].has_only(item) { @field.contributors.push(name) }
+    left = items[start..start + sizes[at]].count(other => other != item)
+    start += sizes[at]
+    if left > 0 or sizes[at] == 0 {
+      @field.contributors.push(name)
+      @sizes.push(left)
+    }
   }
 
-  @breakdown.retain(entry => not entry.has_only(item))
-  for edit entry in @breakdown {
-    if edit entry.value is :list(given) { given.retain(other => other != item) }
-  }
-
-  if @breakdown.is_empty() { @field.value = none }
+  items.retain(other => other != item)
+  if @sizes.is_empty() { @field.value = none }
   removed
-}
-
-// This is false for an empty list, which no withdrawal affects.
-fn Contribution.has_only<V: Equal, Name>(self, item: V) -> Bool {
-  @value is :list(items) and not items.is_empty() and items.all(other => other == item)
 }
 
 // Returns none if no layer has mentioned the field.
@@ -252,11 +244,20 @@ pub fn Layer.contributors(self, key: K) -> [Name] {
 
 // What each contributor gave, in the same order: its items for a list, the winning value for a
 // replaced field, and its own value for a combined one. It's empty if the field has no value.
-pub fn Layer.breakdown(self, key: K) -> [Contribution<V, Name>] {
-  from self
-
+pub fn Layer.breakdown(self, key: K) -> List<Contribution<V, Name>> {
   ledger = @fields.get(key) else return []
-  ledger.breakdown
+  var entries = List<Contribution<V, Name>>(), start = 0
+  for at, layer in ledger.field.contributors {
+    if ledger.field.value is some(:list(items)) {
+      end = start + ledger.sizes[at]
+      entries.push(Contribution { layer, value: :list(items[start..end]) })
+      start = end
+    } else {
+      entries.push(Contribution { layer, value: :single(ledger.values[at]) })
+    }
+  }
+
+  entries
 }
 
 // The field's withdrawals since its last unset, in the order made. An item is counted by the first
@@ -498,7 +499,8 @@ fn merge_field<K: FieldKey, V: Equal + Owned + Copy, Name: Owned + Copy, E>(
   if key.merge_rule() is :replace or earlier.field.value is none {
     earlier.field.value = later.field.value
     earlier.field.contributors = later.field.contributors
-    earlier.breakdown = later.breakdown
+    earlier.sizes = later.sizes
+    earlier.values = later.values
     return
   }
 
@@ -509,7 +511,8 @@ fn merge_field<K: FieldKey, V: Equal + Owned + Copy, Name: Owned + Copy, E>(
   }
 
   earlier.field.contributors.append(later.field.contributors)
-  earlier.breakdown.append(later.breakdown)
+  earlier.sizes.append(later.sizes)
+  earlier.values.append(later.values)
 }
 
 // The claims above are written in terms of these definitions, which are never compiled.

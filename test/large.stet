@@ -1,6 +1,6 @@
 // Merges a very deep stack and a very wide one. If a merge copied the lists or the fields beneath
-// it, the deep one would take hours.
-import layers { Change, FieldKey, Layer, Rule, merge_all }
+// it, the deep one would take hours. Then withdraws many items from a long list.
+import layers { Change, FieldKey, Layer, Rule, merge, merge_all }
 
 const size = 1_000_000
 
@@ -29,6 +29,8 @@ fn merges_deep_stack() -> Bool {
   merged.items(list) == names
     and merged.value(total) == size
     and merged.contributors(total) == names
+    and merged.breakdown(list).size == size
+    and merged.breakdown(total).size == size
     and merged.keys().size == size + 2
 }
 
@@ -39,7 +41,36 @@ fn merges_wide_stack() -> Bool {
   keys.all(key => merged.value(key) == 3 * key.number and merged.contributors(key) == [0, 1, 2])
 }
 
+const item_count = 100_000
+const withdrawal_count = 1_000
+
+// Texts are slower to compare and to copy than numbers are.
+type Fees = Layer<Numbered, Text, Text>
+
+fn fee(number: Int) -> Text { "the fee whose number is {number}" }
+fn keep_later(_key: Numbered, _earlier: Text, later: Text) -> Text { later }
+
+// Each withdrawal removes an item, which is the slow case, and is merged by itself.
+fn withdraws_from_long_list(items_per_layer: Int) -> Bool {
+  list = Numbered { number: 0, rule: :append }
+  fees = List.filled_by(item_count, fee)
+  stack = fees.chunks(items_per_layer).map(items => {
+    Fees.of("the layer that starts with {items[0]}", [:append(list, items)])
+  })
+
+  var merged = merge_all(stack, keep_later)
+  for number in 0..withdrawal_count {
+    merged = merge(merged, Fees.of("waiver", [:withdraw(list, fee(number))]), keep_later)
+  }
+
+  merged.items(list) == fees[withdrawal_count..]
+    and merged.breakdown(list).size == stack.size - withdrawal_count / items_per_layer
+    and merged.withdrawals(list).count(withdrawal => withdrawal.removed == 1) == withdrawal_count
+}
+
 fn main() {
   if not merges_deep_stack() { panic("the deep stack was merged wrongly") }
   if not merges_wide_stack() { panic("the wide stack was merged wrongly") }
+  if not withdraws_from_long_list(item_count) { panic("withdrawing from one layer went wrong") }
+  if not withdraws_from_long_list(1) { panic("withdrawing from many layers went wrong") }
 }
