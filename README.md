@@ -1,5 +1,5 @@
 # layers
-Merges layers of partial values, such as defaults, a project file and flags, later over earlier. Each field is replaced, appended to or combined, any layer can unset it, and the result says which layers it came from. You bring the types for keys, values and layer names.
+Merges layers of partial values, such as defaults, a project file and flags, later over earlier. Each field is replaced, appended to or combined, any layer can unset it or withdraw items from its list, and the result says which layers it came from and what each gave. You bring the types for keys, values and layer names. Values need `==`, but no order or hash.
 
 Add it to a Stet project with `stet add DIR local/layers`, where DIR is this folder.
 
@@ -21,21 +21,32 @@ Term is FieldKey {
 type Terms = Layer<Term, Int, Text>  // The types of its keys, values and layer names.
 
 fn main() {
-  standard = Terms.of("standard", [:set(:unit_price, 900), :append(:fees, [50]), :set(:discount, 5)])
+  standard = Terms.of("standard", [:set(:unit_price, 900), :append(:fees, [50, 7]), :set(:discount, 5)])
   regional = Terms.of("regional", [:set(:unit_price, 850), :append(:fees, [20])])
-  customer = Terms.of("customer", [:unset(:fees), :set(:discount, 10)])
+  customer = Terms.of("customer", [:withdraw(:fees, 50), :set(:discount, 10)])
   terms = merge_all([standard, regional, customer], (_key, earlier, later) => earlier + later)
 
   if terms.value(:discount) is some(discount) {
     Console.print("{discount} off, from {terms.contributors(:discount).join(" and ")}")
   }
 
-  if terms.items(:fees) is none and terms.unset_by(:fees) is some(name) {
-    Console.print("fees waived by {name}")
+  for entry in terms.breakdown(:fees) {
+    if entry.value is :list(fees) { Console.print("{entry.layer} fees: {fees}") }
+  }
+
+  for waiver in terms.withdrawals(:fees) {
+    Console.print("{waiver.layer} waived {waiver.item}, which removed {waiver.removed}")
   }
 }
 ```
-This prints `15 off, from standard and customer` and `fees waived by customer`. demo/main.stet is a longer program, whose values are of several kinds.
+This prints:
+```
+15 off, from standard and customer
+standard fees: [7]
+regional fees: [20]
+customer waived 50, which removed 1
+```
+demo/main.stet is a longer program, whose values are of several kinds.
 
 ## Rules
 Your key type gives each field its rule, so layers can't disagree about it. It has to be a type that you declare, so wrap a Text in a record. If the rules are only known at run time, put the rule in the key, as test/large.stet does, and make all your keys in one place. Two keys that differ only in their rule are separate fields, and unsetting one leaves the other.
@@ -43,10 +54,12 @@ Your key type gives each field its rule, so layers can't disagree about it. It h
 | Rule | A layer says | The merged field has | Its contributors are |
 |-|-|-|-|
 | `:replace` | `:set(key, value)` | the last value | the last layer to set it |
-| `:append` | `:append(key, items)` | the lists, joined in order | each layer that gave a list |
+| `:append` | `:append(key, items)` | the lists, joined in order | each layer that gave a list, unless withdrawals emptied it |
 | `:combine` | `:set(key, value)` | the values, combined in order | each layer that gave a value |
 
-`:unset(key)` discards the value and the contributors beneath it. A merged layer remembers the unset even after the field is refilled, so you can merge any run of adjacent layers ahead of time, and stack the result like any other layer.
+`:unset(key)` discards the value, the contributors and the withdrawals beneath it. A merged layer remembers the unset even after the field is refilled, so you can merge any run of adjacent layers ahead of time, and stack the result like any other layer.
+
+`:withdraw(key, item)` removes every equal item beneath it from a list, whether an earlier layer gave it or an earlier change of the same layer. The other items keep their order and their sources, and an equal item that's appended afterward stays. The item needn't be there. A layer that gave items and has none left is no longer a contributor, though one that gave only an empty list still is, and a list with no contributor has no value. A merged run carries its withdrawals, which go on removing and counting items when you stack it over other layers. Items match by `==`, so a NaN can't be withdrawn.
 
 ## Calls
 | Call | What it does |
@@ -60,11 +73,13 @@ Your key type gives each field its rule, so layers can't disagree about it. It h
 | `contributors(key)` | Names the layers that the value came from, earliest first. |
 | `unset_by(key)` | Names the last layer that unset the field, even if it has been refilled. |
 | `field(key)` | Returns all of those in one record, for any rule, or none if no layer mentioned the field. |
-| `keys()` | Lists the fields that were mentioned, including unset ones, in order of first mention. |
+| `breakdown(key)` | Returns a `Contribution { layer, value }` for each contributor, in the same order. The value is `:list` of the items that it has left, or `:single` of the winning value or of its own value before any combining. These are copies. |
+| `withdrawals(key)` | Returns a `Withdrawal { item, layer, removed }` for each withdrawal since the last unset, in the order made. An item is counted by the first one that reached it, so `removed` is 0 for one that has gone stale. |
+| `keys()` | Lists the fields that were mentioned, including those with no value, in order of first mention. |
 
 `combine(key, earlier, later)` is only called for combined fields. It's up to you to keep it associative for each key, and to pass the same one to every merge. Adding floats isn't associative. If it fails, the merge fails with it. It's never given a value that a later layer in the same call unsets, so an unset can settle a conflict beneath it. But a run that you merge ahead of time can't know about the layers above it, and fails on its own conflicts.
 
-`merge_all` takes time in proportion to what the layers hold, plus your `combine` calls. Those only borrow their values, so one that joins texts or lists copies all that came before, each time. In a stack of many thousands of layers, use `:append` for those.
+`merge_all` takes time in proportion to what the layers hold, plus a list's length for each withdrawal from it, plus your `combine` calls. Those only borrow their values, so one that joins texts or lists copies all that came before, each time. In a stack of many thousands of layers, use `:append` for those.
 
 ## What's proved
 These hold for any types and rules. The claims are in layers.stet, and the laws about several calls are in proved.stet.

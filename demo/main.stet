@@ -1,6 +1,6 @@
 // A build tool stacks its defaults, a project's file and its flags, and says where each setting
-// came from.
-import layers { Field, FieldKey, Layer, Rule, merge, merge_all }
+// came from, what each source gave and what was withdrawn.
+import layers { Field, FieldKey, Layer, Rule, Value, merge, merge_all }
 
 table Setting | rule: Rule {
   compiler    | :replace
@@ -8,6 +8,7 @@ table Setting | rule: Rule {
   log_file    | :replace
   include     | :append
   warnings    | :append
+  features    | :append
   max_jobs    | :combine
 }
 
@@ -37,14 +38,16 @@ fn lower_limit(setting: Setting, earlier: Datum, later: Datum) -> Datum {
   :number(min(first, second))
 }
 
+fn show(value: Value<Datum>) -> Text {
+  match value {
+    :single(datum) => "{datum}"
+    :list(items) => items.map(item => "{item}").join(" ")
+  }
+}
+
 fn explain(field: Field<Datum, Source>) -> Text {
   sources = field.contributors.map(source => source.name).join(", ")
-  shown = match field.value {
-    some(:single(value)) => "{value}, from {sources}"
-    some(:list(items)) => "{items.map(item => "{item}").join(" ")}, from {sources}"
-    none => "no value"
-  }
-
+  shown = if field.value is some(value) { "{show(value)}, from {sources}" } else { "no value" }
   if field.unset_by is some(source) { "{shown} (unset by {source})" } else { shown }
 }
 
@@ -54,12 +57,15 @@ fn main() {
     :set(:cache, :word(".cache")),
     :append(:include, [:word("std")]),
     :append(:warnings, [:word("all")]),
+    :append(:features, [:word("color"), :word("telemetry")]),
     :set(:max_jobs, :number(8)),
   ])
 
   project = Settings.of(:project, [
     :set(:compiler, :word("clang")),
     :append(:include, [:word("vendor")]),
+    :withdraw(:features, :word("telemetry")),
+    :append(:features, [:word("lto")]),
     :set(:max_jobs, :number(4)),
   ])
 
@@ -67,6 +73,7 @@ fn main() {
     :unset(:cache),
     :unset(:warnings),
     :append(:warnings, [:word("unused")]),
+    :withdraw(:features, :word("telemetry")),
     :set(:max_jobs, :number(16)),
   ])
 
@@ -76,5 +83,13 @@ fn main() {
 
   for setting in Setting.all {
     Console.print("{setting}: {settings.field(setting).map(explain) else "never mentioned"}")
+    for entry in settings.breakdown(setting) {
+      Console.print("  {entry.layer} gave {show(entry.value)}")
+    }
+
+    for withdrawal in settings.withdrawals(setting) {
+      effect = if withdrawal.removed == 0 { "stale" } else { "removed {withdrawal.removed}" }
+      Console.print("  {withdrawal.layer} withdrew {withdrawal.item} ({effect})")
+    }
   }
 }
