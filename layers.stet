@@ -3,7 +3,7 @@
 
 pub module
 
-part proofs/merge_all
+part proofs/ledger, proofs/merge_all
 
 // What a later layer's value does to an earlier one's. Any field can be unset, whatever its rule.
 pub type Rule = replace | append | combine
@@ -67,7 +67,7 @@ data Ledger<V, Name> {
 pub type Layer<K: FieldKey, V: Equal + Owned + Copy, Name: Owned + Copy> {
   fields: Map<K, Ledger<V, Name>>,
 }
-  claim every key, ledger in @fields { is_sound(key.merge_rule(), ledger.field) }
+  claim every key, ledger in @fields { is_sound(key.merge_rule(), ledger) }
 
 Layer is Equal
 
@@ -108,7 +108,7 @@ pub fn Layer.of(name: Name, take changes: List<Change<K, V>>) -> Layer<K, V, Nam
     invariant identical(fields.keys(), first_mentions((old changes)[..at].map(key_of)))
 
     // A list field never holds a single value, which an append would overwrite.
-    invariant every key, ledger in fields { is_sound(key.merge_rule(), ledger.field) }
+    invariant every key, ledger in fields { is_sound(key.merge_rule(), ledger) }
     invariant first_mistake((old changes)[..at]) is none
 
     spec before = fields
@@ -176,6 +176,19 @@ fn Ledger.add_items<V: Equal + Owned + Copy, Name: Owned + Copy>(
 // Removes every equal item, and each contributor whose last item that takes. Returns how many items
 // it removed. Nothing is copied, since a long list may meet many withdrawals.
 fn Ledger.remove<V: Equal + Owned + Copy, Name: Owned + Copy>(edit self, item: V) -> Int {
+  proved require is_balanced(:append, self)
+  claim is_balanced(:append, self)
+  claim result == values_in(old @field).count(other => other == item)
+  claim identical(values_in(@field), items_left(values_in(old @field), [item]))
+  claim identical(shares_in(self), shares_left(shares_in(old self), [item]))
+  claim identical(@withdrawals, old @withdrawals), identical(@field.unset_by, old @field.unset_by)
+
+  spec shares = shares_in(self)
+  proof ledger_is_split(self)
+  proof one_is_withdrawn(values_in(@field), item)
+  proof shares_left_join_up(shares, [item])
+  proof nothing_is_withdrawn(shares, [item])
+
   some(:list(items)) = edit @field.value else return 0
   removed = items.count(other => other == item)
   if removed == 0 { return 0 }
@@ -184,6 +197,12 @@ fn Ledger.remove<V: Equal + Owned + Copy, Name: Owned + Copy>(edit self, item: V
   sizes = replace(edit @sizes, [])
   var start = 0
   for at, name in take names {
+    invariant start == joined(shares[..at]).size
+    invariant identical(@field.contributors, names_in(shares_left(shares[..at], [item])))
+    invariant has_sizes(shares_left(shares[..at], [item]), @sizes)
+
+    proof share_is_at(shares, at)
+    proof one_is_withdrawn(shares[at].values, item)
     left = items[start..start + sizes[at]].count(other => other != item)
     start += sizes[at]
     if left > 0 or sizes[at] == 0 {
@@ -193,6 +212,7 @@ fn Ledger.remove<V: Equal + Owned + Copy, Name: Owned + Copy>(edit self, item: V
   }
 
   items.retain(other => other != item)
+  proof split_is_unique(shares_left(shares, [item]), @sizes)
   if @sizes.is_empty() { @field.value = none }
   removed
 }
@@ -245,9 +265,35 @@ pub fn Layer.contributors(self, key: K) -> [Name] {
 // What each contributor gave, in the same order: its items for a list, the winning value for a
 // replaced field, and its own value for a combined one. It's empty if the field has no value.
 pub fn Layer.breakdown(self, key: K) -> List<Contribution<V, Name>> {
+  // It names just the contributors, and a list's entries join up to the list.
+  claim identical(names_in(result.map(share_of)), @contributors(key))
+  claim every entry in result { (entry.value is :list(_)) == (key.merge_rule() is :append) }
+  claim if key.merge_rule() is :append {
+    identical(joined(result.map(share_of)), @items(key) else [])
+  }
+
+  // There are entries just if there's a value, and a lone entry is that value.
+  claim result.is_empty() == (@field(key)?.value is none)
+  claim if result.size == 1 { identical(some(result[0].value), @field(key)?.value) }
+
+  // The claims on building and merging say what it holds.
+  claim identical(
+    result.map(share_of),
+    if @fields.get(key) is some(found) { shares_in(found) } else { [] },
+  )
+
   ledger = @fields.get(key) else return []
+  spec shares = shares_in(ledger)
+  proof ledger_is_split(ledger)
+  proof ledger_is_paired(key.merge_rule(), ledger)
+
   var entries = List<Contribution<V, Name>>(), start = 0
   for at, layer in ledger.field.contributors {
+    invariant identical(entries.map(share_of), shares[..at])
+    invariant every entry in entries { (entry.value is :list(_)) == (key.merge_rule() is :append) }
+    invariant key.merge_rule() is not :append or start == joined(shares[..at]).size
+
+    proof share_is_at(shares, at)
     if ledger.field.value is some(:list(items)) {
       end = start + ledger.sizes[at]
       entries.push(Contribution { layer, value: :list(items[start..end]) })
@@ -517,18 +563,108 @@ fn merge_field<K: FieldKey, V: Equal + Owned + Copy, Name: Owned + Copy, E>(
 
 // The claims above are written in terms of these definitions, which are never compiled.
 
-// A field has the kind of value that its rule calls for. It has contributors if it has a value, and
-// otherwise names the layer that unset it.
+// A layer only has a ledger for a field that it gives a value, unsets or withdraws from.
 spec fn is_sound<V: Equal + Owned + Copy, Name: Owned + Copy>(
   rule: Rule,
-  field: Field<V, Name>,
+  ledger: Ledger<V, Name>,
 ) -> Bool {
-  match field.value {
-    none => field.contributors.size == 0 and field.unset_by is not none
-    some(:list(_)) => rule is :append and field.contributors.size > 0
-    some(:single(_)) => (rule is :replace and field.contributors.size == 1)
-      or (rule is :combine and field.contributors.size > 0)
+  is_balanced(rule, ledger)
+    and (ledger.field.value is not none
+      or ledger.field.unset_by is not none
+      or ledger.withdrawals.size > 0)
+}
+
+// A field has the kind of value that its rule calls for, and has contributors just if it has a
+// value. Each has its part of that value, and only a list has withdrawals.
+spec fn is_balanced<V: Equal + Owned + Copy, Name: Owned + Copy>(
+  rule: Rule,
+  ledger: Ledger<V, Name>,
+) -> Bool {
+  count = ledger.field.contributors.size
+  (rule is :append or ledger.withdrawals.size == 0)
+    and (count > 0) == (ledger.field.value is not none)
+    and ledger.sizes.size == (if rule is :append { count } else { 0 })
+    and ledger.values.size == (if rule is :append { 0 } else { count })
+    and match ledger.field.value {
+      none => true
+      some(:list(items)) => rule is :append and ledger.sizes.sum() == items.size
+      some(:single(value)) => (rule is :combine and count > 1)
+        or (rule is not :append and identical(ledger.values, [value]))
+    }
+}
+
+// An entry of a breakdown, in a form that proofs can build.
+internal spec data Share<V, Name> { layer: Name, values: [V] }
+
+internal spec fn share_of<V: Equal + Owned + Copy, Name: Owned + Copy>(
+  entry: Contribution<V, Name>,
+) -> Share<V, Name> {
+  match entry.value {
+    :single(value) => Share { layer: entry.layer, values: [value] }
+    :list(items) => Share { layer: entry.layer, values: items }
   }
+}
+
+// A field's breakdown.
+spec fn shares_in<V: Equal + Owned + Copy, Name: Owned + Copy>(
+  ledger: Ledger<V, Name>,
+) -> [Share<V, Name>] {
+  if ledger.field.value is some(:list(items)) {
+    split(ledger.field.contributors, ledger.sizes, items)
+  } else {
+    paired(ledger.field.contributors, ledger.values)
+  }
+}
+
+// Cuts the items into pieces of the given sizes, one for each name.
+spec fn split<V: Equal + Owned + Copy, Name: Owned + Copy>(
+  names: [Name],
+  sizes: [Size],
+  items: [V],
+) -> [Share<V, Name>] {
+  layer = names.last() else return []
+  size = sizes.last() else return []
+  cut = max(items.size - size, 0)
+  split(names[..names.size - 1], sizes[..sizes.size - 1], items[..cut])
+    + [Share { layer, values: items[cut..] }]
+}
+
+spec fn paired<V: Equal + Owned + Copy, Name: Owned + Copy>(
+  names: [Name],
+  values: [V],
+) -> [Share<V, Name>] {
+  layer = names.last() else return []
+  value = values.last() else return []
+  paired(names[..names.size - 1], values[..values.size - 1]) + [Share { layer, values: [value] }]
+}
+
+internal spec fn names_in<V: Equal + Owned + Copy, Name: Owned + Copy>(
+  shares: [Share<V, Name>],
+) -> [Name] {
+  shares.map(share => share.layer)
+}
+
+internal spec fn joined<V: Equal + Owned + Copy, Name: Owned + Copy>(
+  shares: [Share<V, Name>],
+) -> [V] {
+  shares.flat_map(share => share.values)
+}
+
+// The items that equal none of those that were withdrawn, in their order.
+internal spec fn items_left<V: Equal + Owned + Copy>(items: [V], withdrawn: [V]) -> [V] {
+  items.filter(item => not withdrawn.any(other => item == other))
+}
+
+// What each contributor has left, leaving out those that gave items and have none.
+internal spec fn shares_left<V: Equal + Owned + Copy, Name: Owned + Copy>(
+  shares: [Share<V, Name>],
+  withdrawn: [V],
+) -> [Share<V, Name>] {
+  last = shares.last() else return []
+  before = shares_left(shares[..shares.size - 1], withdrawn)
+  left = items_left(last.values, withdrawn)
+  if last.values.size > 0 and left.size == 0 { return before }
+  before + [Share { layer: last.layer, values: left }]
 }
 
 // The values that a field holds, whether it has none, one or a list.

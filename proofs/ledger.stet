@@ -1,0 +1,172 @@
+// The lemmas that relate what a ledger stores to its breakdown, and to what a withdrawal leaves.
+part of layers
+
+spec fn has_sizes<V: Equal + Owned + Copy, Name: Owned + Copy>(
+  shares: [Share<V, Name>],
+  sizes: [Size],
+) -> Bool {
+  shares.size == sizes.size and every at in 0..sizes.size { shares[at].values.size == sizes[at] }
+}
+
+proof fn split_loses_nothing<V: Equal + Owned + Copy, Name: Owned + Copy>(
+  names: [Name],
+  sizes: [Size],
+  items: [V],
+) {
+  require names.size == sizes.size, sizes.sum() == items.size
+
+  spec shares = split(names, sizes, items)
+  claim identical(names_in(shares), names),
+    has_sizes(shares, sizes),
+    identical(joined(shares), items)
+
+  if sizes.last() is some(size) {
+    prove sizes[..sizes.size - 1].sum() == items.size - size
+    prove size <= items.size
+    split_loses_nothing(
+      names[..names.size - 1],
+      sizes[..sizes.size - 1],
+      items[..items.size - size],
+    )
+  }
+}
+
+proof fn split_is_unique<V: Equal + Owned + Copy, Name: Owned + Copy>(
+  shares: [Share<V, Name>],
+  sizes: [Size],
+) {
+  require has_sizes(shares, sizes)
+  claim identical(split(names_in(shares), sizes, joined(shares)), shares)
+  claim sizes.sum() == joined(shares).size
+
+  if shares.last() is some(last) {
+    rest = shares[..shares.size - 1]
+    split_is_unique(rest, sizes[..sizes.size - 1])
+    prove identical(joined(shares), joined(rest) + last.values)
+    prove identical(names_in(shares)[..shares.size - 1], names_in(rest))
+    prove identical(joined(shares)[..joined(rest).size], joined(rest))
+    prove identical(joined(shares)[joined(rest).size..], last.values)
+  }
+}
+
+proof fn pairing_loses_nothing<V: Equal + Owned + Copy, Name: Owned + Copy>(
+  names: [Name],
+  values: [V],
+) {
+  require names.size == values.size
+
+  spec shares = paired(names, values)
+  claim identical(names_in(shares), names), identical(joined(shares), values)
+  claim shares.size == names.size
+  claim every at in 0..names.size { identical(shares[at].values, [values[at]]) }
+
+  if names.size > 0 {
+    pairing_loses_nothing(names[..names.size - 1], values[..values.size - 1])
+  }
+}
+
+proof fn ledger_is_split<V: Equal + Owned + Copy, Name: Owned + Copy>(ledger: Ledger<V, Name>) {
+  spec shares = shares_in(ledger)
+  claim if is_balanced(:append, ledger) {
+    identical(names_in(shares), ledger.field.contributors)
+      and has_sizes(shares, ledger.sizes)
+      and identical(joined(shares), values_in(ledger.field))
+  }
+
+  if is_balanced(:append, ledger) and ledger.field.value is some(:list(items)) {
+    split_loses_nothing(ledger.field.contributors, ledger.sizes, items)
+  }
+}
+
+proof fn ledger_is_paired<V: Equal + Owned + Copy, Name: Owned + Copy>(
+  rule: Rule,
+  ledger: Ledger<V, Name>,
+) {
+  require is_balanced(rule, ledger)
+
+  spec shares = shares_in(ledger)
+  claim if rule is not :append {
+    identical(names_in(shares), ledger.field.contributors)
+      and identical(joined(shares), ledger.values)
+      and shares.size == ledger.values.size
+      and every at in 0..shares.size { identical(shares[at].values, [ledger.values[at]]) }
+  }
+
+  if rule is not :append {
+    pairing_loses_nothing(ledger.field.contributors, ledger.values)
+  }
+}
+
+// A share's items come right after those of the shares before it.
+proof fn share_is_at<V: Equal + Owned + Copy, Name: Owned + Copy>(
+  shares: [Share<V, Name>],
+  at: Int,
+) {
+  require 0 <= at < shares.size
+
+  spec start = joined(shares[..at]).size
+  spec end = start + shares[at].values.size
+  claim end == joined(shares[..at + 1]).size, end <= joined(shares).size
+  claim identical(joined(shares)[start..end], shares[at].values)
+
+  prove identical(shares, shares[..at] + [shares[at]] + shares[at + 1..])
+  prove identical(
+    joined(shares),
+    joined(shares[..at]) + shares[at].values + joined(shares[at + 1..]),
+  )
+}
+
+proof fn one_is_withdrawn<V: Equal + Owned + Copy>(items: [V], item: V) {
+  spec left = items_left(items, [item])
+  claim identical(left, items.filter(other => other != item))
+  claim left.size == items.count(other => other != item)
+  claim left.size + items.count(other => other == item) == items.size
+  claim if left.size == items.size { identical(left, items) }
+
+  if items.size > 0 { one_is_withdrawn(items[..items.size - 1], item) }
+}
+
+internal proof fn items_left_join<V: Equal + Owned + Copy>(
+  first: [V],
+  second: [V],
+  withdrawn: [V],
+) {
+  claim identical(
+    items_left(first + second, withdrawn),
+    items_left(first, withdrawn) + items_left(second, withdrawn),
+  )
+}
+
+proof fn shares_left_join_up<V: Equal + Owned + Copy, Name: Owned + Copy>(
+  shares: [Share<V, Name>],
+  withdrawn: [V],
+) {
+  claim identical(joined(shares_left(shares, withdrawn)), items_left(joined(shares), withdrawn))
+
+  if shares.last() is some(last) {
+    rest = shares[..shares.size - 1]
+    shares_left_join_up(rest, withdrawn)
+    prove identical(joined(shares), joined(rest) + last.values)
+    items_left_join(joined(rest), last.values, withdrawn)
+  }
+}
+
+// Withdrawals that remove no item leave the breakdown alone.
+internal proof fn nothing_is_withdrawn<V: Equal + Owned + Copy, Name: Owned + Copy>(
+  shares: [Share<V, Name>],
+  withdrawn: [V],
+) {
+  claim if items_left(joined(shares), withdrawn).size == joined(shares).size {
+    identical(shares_left(shares, withdrawn), shares)
+  }
+
+  if shares.last() is some(last) {
+    rest = shares[..shares.size - 1]
+    nothing_is_withdrawn(rest, withdrawn)
+    prove identical(joined(shares), joined(rest) + last.values)
+    items_left_join(joined(rest), last.values, withdrawn)
+    prove if items_left(last.values, withdrawn).size == last.values.size {
+      identical(items_left(last.values, withdrawn), last.values)
+    }
+  }
+}
