@@ -3,7 +3,7 @@
 
 pub module
 
-part proofs/ledger, proofs/merge_all
+part proofs/ledger, proofs/merge_all, proofs/withdrawing
 
 // What a later layer's value does to an earlier one's. Any field can be unset, whatever its rule.
 pub type Rule = replace | append | combine
@@ -51,7 +51,7 @@ pub data Contribution<V, Name> { layer: Name, value: Value<V> }
 pub data Withdrawal<V, Name> { item: V, layer: Name, removed: Int }
 
 // All that a layer knows about one field.
-data Ledger<V, Name> {
+internal data Ledger<V, Name> {
   field: Field<V, Name> = Field {},
   // For a list, how many of its items each contributor has. If each had a list of its own, visiting
   // those would make a withdrawal several times slower.
@@ -173,6 +173,39 @@ fn Ledger.add_items<V: Equal + Owned + Copy, Name: Owned + Copy>(
   @field.value = :list(items)
 }
 
+// Carries out a later layer's withdrawals, and adds what each removes here to its count.
+fn Ledger.apply<V: Equal + Owned + Copy, Name: Owned + Copy>(
+  edit self,
+  withdrawals: [Withdrawal<V, Name>],
+) {
+  proved require withdrawals.is_empty() or is_balanced(:append, self)
+  claim if withdrawals.is_empty() { identical(self, old self) } else { is_balanced(:append, self) }
+  claim @withdrawals.size >= withdrawals.size
+  claim identical(summary(self), withdrawn_from(summary(old self), withdrawals.map(tally_of)))
+
+  proof no_withdrawals(summary(self))
+  for at, withdrawal in withdrawals {
+    invariant if at == 0 { identical(self, old self) } else { is_balanced(:append, self) }
+    invariant @withdrawals.size >= at
+    invariant identical(
+      summary(self),
+      withdrawn_from(summary(old self), withdrawals[..at].map(tally_of)),
+    )
+
+    proof one_more_withdrawal(
+      summary(old self),
+      withdrawals[..at].map(tally_of),
+      tally_of(withdrawal),
+    )
+    prove identical(
+      withdrawals[..at + 1].map(tally_of),
+      withdrawals[..at].map(tally_of) + [tally_of(withdrawal)],
+    )
+    removed = withdrawal.removed + @remove(withdrawal.item)
+    @withdrawals.push(Withdrawal { ..withdrawal, removed })
+  }
+}
+
 // Removes every equal item, and each contributor whose last item that takes. Returns how many items
 // it removed. Nothing is copied, since a long list may meet many withdrawals.
 fn Ledger.remove<V: Equal + Owned + Copy, Name: Owned + Copy>(edit self, item: V) -> Int {
@@ -276,11 +309,8 @@ pub fn Layer.breakdown(self, key: K) -> List<Contribution<V, Name>> {
   claim result.is_empty() == (@field(key)?.value is none)
   claim if result.size == 1 { identical(some(result[0].value), @field(key)?.value) }
 
-  // The claims on building and merging say what it holds.
-  claim identical(
-    result.map(share_of),
-    if @fields.get(key) is some(found) { shares_in(found) } else { [] },
-  )
+  // The claims on building and merging say what that holds.
+  claim identical(result.map(share_of), summary(@ledger(key)).breakdown)
 
   ledger = @fields.get(key) else return []
   spec shares = shares_in(ledger)
@@ -310,6 +340,7 @@ pub fn Layer.breakdown(self, key: K) -> List<Contribution<V, Name>> {
 // one that reached it, so a count of 0 shows a withdrawal that has nothing left to do.
 pub fn Layer.withdrawals(self, key: K) -> [Withdrawal<V, Name>] {
   from self
+  claim identical(result.map(tally_of), summary(@ledger(key)).withdrawals)
 
   ledger = @fields.get(key) else return []
   ledger.withdrawals
@@ -342,7 +373,7 @@ pub fn merge<K: FieldKey, V: Equal + Owned + Copy, Name: Owned + Copy, E>(
 ) -> Layer<K, V, Name> fails E {
   claim if succeeds {
     every key: K {
-      is_merge_of(key, earlier.field(key), later.field(key), result.field(key), combine)
+      is_merge_of(key, earlier.ledger(key), later.ledger(key), result.ledger(key), combine)
     }
   }
 
@@ -368,18 +399,19 @@ pub fn merge<K: FieldKey, V: Equal + Owned + Copy, Name: Owned + Copy, E>(
   for key, ledger in later.fields {
     invariant every other: K {
       if _rest.has(other) {
-        identical(fields.get(other), (old earlier).fields.get(other))
+        identical(fields.get(other), (old earlier).ledger(other))
       } else {
         is_merge_of(
           other,
-          (old earlier).field(other),
-          later.field(other),
-          fields.get(other)?.field,
+          (old earlier).ledger(other),
+          later.ledger(other),
+          fields.get(other),
           combine,
         )
       }
     }
 
+    invariant every other, kept in fields { is_sound(other.merge_rule(), kept) }
     invariant identical(
       fields.keys(),
       (old earlier).keys() + later.keys()[..later.fields.size - _rest.size()]
@@ -398,8 +430,8 @@ pub fn merge_all<K: FieldKey, V: Equal + Owned + Copy, Name: Owned + Copy, E>(
   stack: [Layer<K, V, Name>],
   combine: pure fn(K, V, V) -> V fails E,
 ) -> Layer<K, V, Name> fails E {
-  // A field names the contributors of the layers that nothing later hides, and has just their
-  // items.
+  // A field has the contributors, the breakdown and the items of the layers that nothing later
+  // hides, less what a later layer withdraws.
   claim if succeeds {
     every key: K {
       is_made_from(key, stack[first_visible(stack, key)..], result)
@@ -531,15 +563,22 @@ fn merge_field<K: FieldKey, V: Equal + Owned + Copy, Name: Owned + Copy, E>(
   take later: Ledger<V, Name>,
   combine: pure fn(K, V, V) -> V fails E,
 ) fails E {
+  proved require is_balanced(key.merge_rule(), earlier), is_sound(key.merge_rule(), later)
+  claim if succeeds { is_sound(key.merge_rule(), earlier) }
+  claim if succeeds { is_merge_of(key, old earlier, old later, earlier, combine) }
+
+  spec failure = failure_of(key, (old earlier).field, (old later).field, combine)
+  claim if failure is some(cause) { fails problem and identical(problem, cause) } else { succeeds }
+
   if later.field.unset_by is not none {
     earlier = later
     return
   }
 
-  for withdrawal in later.withdrawals {
-    removed = withdrawal.removed + earlier.remove(withdrawal.item)
-    earlier.withdrawals.push(Withdrawal { ..withdrawal, removed })
-  }
+  earlier.apply(later.withdrawals)
+  spec below = earlier
+  spec above = later
+  proof ledgers_join(key.merge_rule(), below, above)
 
   if later.field.value is none { return }
   if key.merge_rule() is :replace or earlier.field.value is none {
@@ -773,29 +812,15 @@ spec fn is_record_of<K: FieldKey, V: Equal + Owned + Copy, Name: Owned + Copy>(
 // What merging does to one field, where none stands for a field that isn't mentioned.
 spec fn is_merge_of<K: FieldKey, V: Equal + Owned + Copy, Name: Owned + Copy, E>(
   key: K,
-  earlier: Field<V, Name>?,
-  later: Field<V, Name>?,
-  merged: Field<V, Name>?,
+  earlier: Ledger<V, Name>?,
+  later: Ledger<V, Name>?,
+  merged: Ledger<V, Name>?,
   combine: pure fn(K, V, V) -> V fails E,
 ) -> Bool {
-  above = later else return identical(merged, earlier)
-  below = earlier else return identical(merged, later)
-  if above.unset_by is not none { return identical(merged, later) }
-
-  field = merged else return false
-  if not identical(field.unset_by, below.unset_by) { return false }
-  if key.merge_rule() is :replace or below.value is none {
-    return identical(field.value, above.value) and identical(field.contributors, above.contributors)
-  }
-
-  identical(field.contributors, below.contributors + above.contributors)
-    and match (below.value, above.value, field.value) {
-      (some(:list(first)), some(:list(second)), some(:list(both))) =>
-        identical(both, first + second)
-      (some(:single(first)), some(:single(second)), some(:single(both))) =>
-        combine(key, first, second) returns expected and identical(both, expected)
-      else => false
-    }
+  opaque
+  if later is none { return identical(merged, earlier) }
+  overlaid(key, summary(earlier), summary(later), combine) returns expected
+    and identical(summary(merged), expected)
 }
 
 // How `combine` fails on the values that a merge has to combine, or none if there aren't two or it
@@ -833,15 +858,43 @@ spec fn first_visible<K: FieldKey, V: Equal + Owned + Copy, Name: Owned + Copy>(
   first_visible(stack[..stack.size - 1], key)
 }
 
-// A field's contributors, and its items if it's a list, are those of the visible layers in order.
+// What each of some layers has left of its items, after the withdrawals of the layers above it.
+// `withdrawn` is what's withdrawn above them all.
+spec fn surviving_items<K: FieldKey, V: Equal + Owned + Copy, Name: Owned + Copy>(
+  key: K,
+  visible: [Layer<K, V, Name>],
+  withdrawn: [V],
+) -> [V] {
+  last = visible.last() else return []
+  own = summary(last.ledger(key))
+  surviving_items(key, visible[..visible.size - 1], items_in(own.withdrawals) + withdrawn)
+    + items_left(own.items, withdrawn)
+}
+
+// The same for their breakdowns.
+spec fn surviving_shares<K: FieldKey, V: Equal + Owned + Copy, Name: Owned + Copy>(
+  key: K,
+  visible: [Layer<K, V, Name>],
+  withdrawn: [V],
+) -> [Share<V, Name>] {
+  last = visible.last() else return []
+  own = summary(last.ledger(key))
+  surviving_shares(key, visible[..visible.size - 1], items_in(own.withdrawals) + withdrawn)
+    + shares_left(own.breakdown, withdrawn)
+}
+
+// A field's contributors, its breakdown and its items if it's a list, are what the visible layers
+// have left, in order.
 spec fn is_made_from<K: FieldKey, V: Equal + Owned + Copy, Name: Owned + Copy>(
   key: K,
   visible: [Layer<K, V, Name>],
   merged: Layer<K, V, Name>,
 ) -> Bool {
-  identical(merged.contributors(key), visible.flat_map(layer => layer.contributors(key)))
+  shares = surviving_shares(key, visible, [])
+  identical(merged.contributors(key), names_in(shares))
+    and identical(summary(merged.ledger(key)).breakdown, shares)
     and (key.merge_rule() is not :append
-      or identical(merged.items(key) else [], visible.flat_map(layer => layer.items(key) else [])))
+      or identical(merged.items(key) else [], surviving_items(key, visible, [])))
 }
 
 // The values that some layers give a field, combined from first to last, or none if they give none.
@@ -892,24 +945,69 @@ spec fn remembers<K: FieldKey, V: Equal + Owned + Copy, Name: Owned + Copy>(
     and identical(merged.unset_by(key), last_unset(stack, key))
 }
 
+internal spec fn Layer.ledger(self, key: K) -> Ledger<V, Name>? { @fields.get(key) }
+
+// A withdrawal in a form that proofs can build, with no limit on its count.
+internal spec data Tally<V, Name> { item: V, layer: Name, removed: Int }
+
+spec fn tally_of<V: Equal + Owned + Copy, Name: Owned + Copy>(
+  withdrawal: Withdrawal<V, Name>,
+) -> Tally<V, Name> {
+  Tally { item: withdrawal.item, layer: withdrawal.layer, removed: withdrawal.removed }
+}
+
+internal spec fn items_in<V: Equal + Owned + Copy, Name: Owned + Copy>(
+  tallies: [Tally<V, Name>],
+) -> [V] {
+  tallies.map(tally => tally.item)
+}
+
+// Each withdrawal also counts the equal items that those before it left.
+internal spec fn recounted<V: Equal + Owned + Copy, Name: Owned + Copy>(
+  items: [V],
+  tallies: [Tally<V, Name>],
+) -> [Tally<V, Name>] {
+  claim identical(items_in(result), items_in(tallies))
+
+  last = tallies.last() else return []
+  before = tallies[..tallies.size - 1]
+  reached = items_left(items, items_in(before)).count(item => item == last.item)
+  recounted(items, before) + [Tally { ..last, removed: last.removed + reached }]
+}
+
 // A field in a form that proofs can build, with no limit on its lists. The default is a field that
 // nobody has mentioned.
 internal spec data Summary<V, Name> {
   value: V? = none,
   items: [V] = [],
-  contributors: [Name] = [],
+  breakdown: [Share<V, Name>] = [],
+  withdrawals: [Tally<V, Name>] = [],
   unset_by: Name? = none,
 }
 
 internal spec fn summary<V: Equal + Owned + Copy, Name: Owned + Copy>(
-  found: Field<V, Name>?,
+  found: Ledger<V, Name>?,
 ) -> Summary<V, Name> {
-  field = found else return Summary {}
+  ledger = found else return Summary {}
   Summary {
-    value: if field.value is some(:single(value)) { value } else { none },
-    items: if field.value is some(:list(items)) { items } else { [] },
-    contributors: field.contributors,
-    unset_by: field.unset_by,
+    value: if ledger.field.value is some(:single(value)) { value } else { none },
+    items: if ledger.field.value is some(:list(items)) { items } else { [] },
+    breakdown: shares_in(ledger),
+    withdrawals: ledger.withdrawals.map(tally_of),
+    unset_by: ledger.field.unset_by,
+  }
+}
+
+// What a later layer's withdrawals do to a field.
+internal spec fn withdrawn_from<V: Equal + Owned + Copy, Name: Owned + Copy>(
+  below: Summary<V, Name>,
+  tallies: [Tally<V, Name>],
+) -> Summary<V, Name> {
+  Summary {
+    ..below,
+    items: items_left(below.items, items_in(tallies)),
+    breakdown: shares_left(below.breakdown, items_in(tallies)),
+    withdrawals: below.withdrawals + recounted(below.items, tallies),
   }
 }
 
@@ -925,14 +1023,16 @@ internal spec fn overlaid<K: FieldKey, V: Equal + Owned + Copy, Name: Owned + Co
     return Summary { ..above, unset_by: below.unset_by }
   }
 
+  left = withdrawn_from(below, above.withdrawals)
   Summary {
     value: if below.value is some(first) and above.value is some(second) {
       some(combine(key, first, second))
     } else {
       above.value else below.value
     },
-    items: below.items + above.items,
-    contributors: below.contributors + above.contributors,
+    items: left.items + above.items,
+    breakdown: left.breakdown + above.breakdown,
+    withdrawals: left.withdrawals,
     unset_by: below.unset_by,
   }
 }
@@ -945,7 +1045,7 @@ internal spec fn stacked<K: FieldKey, V: Equal + Owned + Copy, Name: Owned + Cop
   combine: pure fn(K, V, V) -> V fails E,
 ) -> Summary<V, Name> fails E {
   last = stack.last() else return Summary {}
-  above = summary(last.field(key))
+  above = summary(last.ledger(key))
   if above.unset_by is not none { return above }
   overlaid(key, stacked(key, stack[..stack.size - 1], combine), above, combine)
 }
@@ -957,5 +1057,5 @@ spec fn is_stack_of<K: FieldKey, V: Equal + Owned + Copy, Name: Owned + Copy, E>
   combine: pure fn(K, V, V) -> V fails E,
 ) -> Bool {
   opaque
-  stacked(key, stack, combine) returns expected and identical(summary(merged.field(key)), expected)
+  stacked(key, stack, combine) returns expected and identical(summary(merged.ledger(key)), expected)
 }

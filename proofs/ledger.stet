@@ -170,3 +170,70 @@ internal proof fn nothing_is_withdrawn<V: Equal + Owned + Copy, Name: Owned + Co
     }
   }
 }
+
+proof fn pairs_join<V: Equal + Owned + Copy, Name: Owned + Copy>(
+  names: [Name],
+  values: [V],
+  more_names: [Name],
+  more_values: [V],
+) {
+  require names.size == values.size, more_names.size == more_values.size
+  claim identical(
+    paired(names + more_names, values + more_values),
+    paired(names, values) + paired(more_names, more_values),
+  )
+
+  if more_names.size > 0 {
+    last = more_names.size - 1
+    pairs_join(names, values, more_names[..last], more_values[..last])
+    prove identical((names + more_names)[..names.size + last], names + more_names[..last])
+    prove identical((values + more_values)[..names.size + last], values + more_values[..last])
+  }
+}
+
+// Joining what two ledgers store joins their breakdowns.
+proof fn ledgers_join<V: Equal + Owned + Copy, Name: Owned + Copy>(
+  rule: Rule,
+  below: Ledger<V, Name>,
+  above: Ledger<V, Name>,
+) {
+  require is_balanced(rule, below), is_balanced(rule, above)
+
+  spec names = below.field.contributors + above.field.contributors
+  spec sizes = below.sizes + above.sizes
+  spec shares = shares_in(below) + shares_in(above)
+  claim if rule is :append {
+    identical(split(names, sizes, values_in(below.field) + values_in(above.field)), shares)
+  } else {
+    identical(paired(names, below.values + above.values), shares)
+  }
+
+  if rule is :append {
+    ledger_is_split(below)
+    ledger_is_split(above)
+    prove identical(names_in(shares), names)
+    prove identical(joined(shares), values_in(below.field) + values_in(above.field))
+    split_is_unique(shares, sizes)
+  } else {
+    pairs_join(below.field.contributors, below.values, above.field.contributors, above.values)
+  }
+}
+
+// A summary names the contributors, and is the default only for a field that isn't mentioned.
+proof fn summary_is_faithful<K: FieldKey, V: Equal + Owned + Copy, Name: Owned + Copy>(
+  key: K,
+  layer: Layer<K, V, Name>,
+) {
+  spec own = summary(layer.ledger(key))
+  claim identical(names_in(own.breakdown), layer.contributors(key))
+  claim is_mentioned(own) == (layer.field(key) is not none)
+
+  if layer.ledger(key) is some(ledger) {
+    ledger_is_split(ledger)
+    ledger_is_paired(key.merge_rule(), ledger)
+  }
+}
+
+spec fn is_mentioned<V: Equal + Owned + Copy, Name: Owned + Copy>(field: Summary<V, Name>) -> Bool {
+  field.breakdown.size > 0 or field.withdrawals.size > 0 or field.unset_by is not none
+}

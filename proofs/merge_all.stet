@@ -12,8 +12,10 @@ proof fn success_step<K: FieldKey, V: Equal + Owned + Copy, Name: Owned + Copy, 
 ) {
   require 0 <= at < stack.size
   require stack[at].unset_by(key) is not none or is_stack_of(key, stack[..at], below, combine)
-  require is_merge_of(key, below.field(key), stack[at].field(key), merged.field(key), combine)
+  require is_merge_of(key, below.ledger(key), stack[at].ledger(key), merged.ledger(key), combine)
   claim is_stack_of(key, stack[..at + 1], merged, combine)
+
+  no_withdrawals(summary(below.ledger(key)))
 }
 
 proof fn failure_step<K: FieldKey, V: Equal + Owned + Copy, Name: Owned + Copy, E>(
@@ -71,7 +73,9 @@ proof fn stack_is_explained<K: FieldKey, V: Equal + Owned + Copy, Name: Owned + 
   claim has_value_from(key, stack[first_visible(stack, key)..], merged, combine)
   claim remembers(key, stack, merged)
 
-  stacked_lists(key, stack, combine)
+  summary_is_faithful(key, merged)
+  no_withdrawals(summary(merged.ledger(key)))
+  stacked_lists(key, stack, [], combine)
   stacked_value(key, stack, combine)
   stacked_history(key, stack, combine)
 }
@@ -79,16 +83,38 @@ proof fn stack_is_explained<K: FieldKey, V: Equal + Owned + Copy, Name: Owned + 
 proof fn stacked_lists<K: FieldKey, V: Equal + Owned + Copy, Name: Owned + Copy, E>(
   key: K,
   stack: [Layer<K, V, Name>],
+  withdrawn: [V],
   combine: pure fn(K, V, V) -> V fails E,
 ) {
   spec visible = stack[first_visible(stack, key)..]
   claim if stacked(key, stack, combine) returns field {
-    identical(field.contributors, visible.flat_map(layer => layer.contributors(key)))
-      and (key.merge_rule() is not :append
-        or identical(field.items, visible.flat_map(layer => layer.items(key) else [])))
+    identical(shares_left(field.breakdown, withdrawn), surviving_shares(key, visible, withdrawn))
+      and identical(items_left(field.items, withdrawn), surviving_items(key, visible, withdrawn))
   }
 
-  if stack.size > 0 { stacked_lists(key, stack[..stack.size - 1], combine) }
+  if stack.last() is some(last) {
+    rest = stack[..stack.size - 1]
+    own = summary(last.ledger(key))
+    if last.field(key) is some(field)
+        and (field.unset_by is not none or key.merge_rule() is :replace) {
+      prove identical(visible, [last])
+      prove identical(
+        surviving_shares(key, visible, withdrawn),
+        shares_left(own.breakdown, withdrawn),
+      )
+      prove identical(surviving_items(key, visible, withdrawn), items_left(own.items, withdrawn))
+      prove own.unset_by is not none or own.value is not none
+    } else if stacked(key, rest, combine) returns below {
+      stacked_lists(key, rest, items_in(own.withdrawals) + withdrawn, combine)
+      prove identical(visible[..visible.size - 1], rest[first_visible(rest, key)..])
+      prove identical(visible.last(), some(last))
+      left = withdrawn_from(below, own.withdrawals)
+      items_left_twice(below.items, items_in(own.withdrawals), withdrawn)
+      items_left_join(left.items, own.items, withdrawn)
+      shares_left_twice(below.breakdown, items_in(own.withdrawals), withdrawn)
+      shares_left_join(left.breakdown, own.breakdown, withdrawn)
+    }
+  }
 }
 
 proof fn stacked_value<K: FieldKey, V: Equal + Owned + Copy, Name: Owned + Copy, E>(
@@ -116,9 +142,12 @@ proof fn stacked_history<K: FieldKey, V: Equal + Owned + Copy, Name: Owned + Cop
 ) {
   claim if stacked(key, stack, combine) returns field {
     identical(field.unset_by, last_unset(stack, key))
-      and (field.contributors.size > 0 or field.unset_by is not none)
-        == stack.any(layer => layer.field(key) is not none)
+      and is_mentioned(field) == stack.any(layer => layer.field(key) is not none)
   }
 
-  if stack.size > 0 { stacked_history(key, stack[..stack.size - 1], combine) }
+  if stack.last() is some(last) {
+    stacked_history(key, stack[..stack.size - 1], combine)
+    summary_is_faithful(key, last)
+    if stacked(key, stack[..stack.size - 1], combine) returns below { no_withdrawals(below) }
+  }
 }

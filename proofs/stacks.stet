@@ -52,7 +52,7 @@ proof fn stack_splits<K: FieldKey, V: Equal + Owned + Copy, Name: Owned + Copy>(
       key,
       stacked(key, lower, total),
       stacked(key, rest, total),
-      summary(last.field(key)),
+      summary(last.ledger(key)),
       total,
     )
   }
@@ -67,7 +67,7 @@ proof fn run_is_replaceable<K: FieldKey, V: Equal + Owned + Copy, Name: Owned + 
   total: pure fn(K, V, V) -> V,
 ) {
   require 0 <= start <= end <= stack.size, is_associative(key, total)
-  require identical(summary(run.field(key)), stacked(key, stack[start..end], total))
+  require identical(summary(run.ledger(key)), stacked(key, stack[start..end], total))
   claim identical(
     stacked(key, stack[..start] + [run] + stack[end..], total),
     stacked(key, stack, total),
@@ -89,7 +89,7 @@ proof fn summary_says_all<K: FieldKey, V: Equal + Owned + Copy, Name: Owned + Co
   a: Layer<K, V, Name>,
   b: Layer<K, V, Name>,
 ) {
-  require identical(summary(a.field(key)), summary(b.field(key)))
+  require identical(summary(a.ledger(key)), summary(b.ledger(key)))
   claim identical(a.field(key), b.field(key))
 }
 
@@ -114,8 +114,8 @@ proof fn merge_overlays<K: FieldKey, V: Equal + Owned + Copy, Name: Owned + Copy
   combine: pure fn(K, V, V) -> V fails E,
 ) {
   claim if merge(earlier, later, combine) returns merged {
-    overlaid(key, summary(earlier.field(key)), summary(later.field(key)), combine) returns both
-      and identical(summary(merged.field(key)), both)
+    overlaid(key, summary(earlier.ledger(key)), summary(later.ledger(key)), combine) returns both
+      and identical(summary(merged.ledger(key)), both)
   }
 }
 
