@@ -3,7 +3,7 @@
 
 pub module
 
-part proofs/ledger, proofs/merge_all, proofs/withdrawing
+part proofs/building, proofs/ledger, proofs/merge_all, proofs/withdrawing
 
 // What a later layer's value does to an earlier one's. Any field can be unset, whatever its rule.
 pub type Rule = replace | append | combine
@@ -85,6 +85,12 @@ pub fn Layer.of(name: Name, take changes: List<Change<K, V>>) -> Layer<K, V, Nam
   }
 
   claim if succeeds {
+    every key: K {
+      identical(summary(result.ledger(key)).withdrawals, withdrawals_made(old changes, name, key))
+    }
+  }
+
+  claim if succeeds {
     identical(result.keys(), first_mentions((old changes).map(key_of)))
   }
 
@@ -97,14 +103,7 @@ pub fn Layer.of(name: Name, take changes: List<Change<K, V>>) -> Layer<K, V, Nam
 
   var fields = Map<K, Ledger<V, Name>>()
   for at, change in take changes {
-    invariant every key: K {
-      is_record_of((old changes)[..at], name, key, fields.get(key)?.field)
-    }
-
-    invariant every key: K {
-      has_values_given((old changes)[..at], key, fields.get(key)?.field)
-    }
-
+    invariant every key: K { is_built((old changes)[..at], name, key, fields.get(key)) }
     invariant identical(fields.keys(), first_mentions((old changes)[..at].map(key_of)))
 
     // A list field never holds a single value, which an append would overwrite.
@@ -112,8 +111,13 @@ pub fn Layer.of(name: Name, take changes: List<Change<K, V>>) -> Layer<K, V, Nam
     invariant first_mistake((old changes)[..at]) is none
 
     spec before = fields
+    spec made = change
     spec changed = key_of(change)
-    spec expected = values_after(values_in(before.get(changed)?.field), change)
+    proof built_is_explained((old changes)[..at], name, changed, fields.get(changed))
+    prove identical(
+      (old changes)[..at + 1].map(key_of),
+      (old changes)[..at].map(key_of) + [changed],
+    )
 
     match take change {
       :set(key, value) => {
@@ -137,7 +141,9 @@ pub fn Layer.of(name: Name, take changes: List<Change<K, V>>) -> Layer<K, V, Nam
       :withdraw(key, item) => {
         if key.merge_rule() is not :append { fail Mistake.needs_list(key) }
         edit ledger = fields.get_or_insert(key, Ledger {})
+        proof lone_share_is_left(ledger, item)
         removed = ledger.remove(item)
+        proof ledger_is_split(ledger)
         ledger.withdrawals.push(Withdrawal { item, layer: name, removed })
       }
     }
@@ -147,8 +153,20 @@ pub fn Layer.of(name: Name, take changes: List<Change<K, V>>) -> Layer<K, V, Nam
       key == changed or identical(fields.get(key), before.get(key))
     }
 
-    prove identical(values_in(fields.get(changed)?.field), expected)
-    prove identical(values_given((old changes)[..at + 1], changed), expected)
+    prove is_after(name, made, before.get(changed) else Ledger {}, fields[changed])
+    prove every key: K {
+      is_built((old changes)[..at + 1], name, key, fields.get(key))
+    } by {
+      building_step(old changes, at, name, key, before.get(key), fields.get(key))
+    }
+  }
+
+  prove every key: K {
+    is_record_of(old changes, name, key, fields.get(key)?.field)
+      and has_values_given(old changes, key, fields.get(key)?.field)
+      and identical(summary(fields.get(key)).withdrawals, withdrawals_made(old changes, name, key))
+  } by {
+    built_is_explained(old changes, name, key, fields.get(key))
   }
 
   Layer { fields }
@@ -160,6 +178,9 @@ fn Ledger.add_items<V: Equal + Owned + Copy, Name: Owned + Copy>(
   name: Name,
   take items: List<V>,
 ) {
+  proved require is_balanced(:append, self), @field.contributors.size <= 1
+  claim is_sound(:append, self), is_appended(name, old items, old self, self)
+
   if edit @field.value is some(:list(so_far)) {
     so_far.append(items)
     @sizes[0] = so_far.size
@@ -736,17 +757,52 @@ internal spec fn all_keys<K: FieldKey, V: Equal + Owned + Copy, Name: Owned + Co
   stack.flat_map(layer => layer.keys())
 }
 
-// Whether the last change to a field gives it a value.
-spec fn is_filled<K: FieldKey, V: Equal + Owned + Copy>(changes: [Change<K, V>], key: K) -> Bool {
+// Whether a field has been set or appended to since it was last unset.
+spec fn is_given<K: FieldKey, V: Equal + Owned + Copy>(changes: [Change<K, V>], key: K) -> Bool {
   last = changes.last() else return false
-  if key_of(last) == key {
+  if key_of(last) == key and last is not :withdraw(_, _) {
     last is not :unset(_)
   } else {
-    is_filled(changes[..changes.size - 1], key)
+    is_given(changes[..changes.size - 1], key)
   }
 }
 
-// The value that a field was last set to, or the items that were appended since it was last unset.
+// Whether any item has been appended since then, even if it was withdrawn.
+spec fn is_given_items<K: FieldKey, V: Equal + Owned + Copy>(
+  changes: [Change<K, V>],
+  key: K,
+) -> Bool {
+  last = changes.last() else return false
+  if last is :unset(changed) and changed == key { return false }
+  if last is :append(changed, items) and changed == key and items.size > 0 { return true }
+  is_given_items(changes[..changes.size - 1], key)
+}
+
+// A field that's given something has a value, unless it was given items and has none left.
+spec fn is_filled<K: FieldKey, V: Equal + Owned + Copy>(changes: [Change<K, V>], key: K) -> Bool {
+  is_given(changes, key)
+    and (values_given(changes, key).size > 0 or not is_given_items(changes, key))
+}
+
+// The withdrawals since a field was last unset, each with the number of equal items that it met.
+spec fn withdrawals_made<K: FieldKey, V: Equal + Owned + Copy, Name: Owned + Copy>(
+  changes: [Change<K, V>],
+  name: Name,
+  key: K,
+) -> [Tally<V, Name>] {
+  last = changes.last() else return []
+  before = changes[..changes.size - 1]
+  if last is :unset(changed) and changed == key { return [] }
+  if last is :withdraw(changed, item) and changed == key {
+    removed = values_given(before, key).count(other => other == item)
+    return withdrawals_made(before, name, key) + [Tally { item, layer: name, removed }]
+  }
+
+  withdrawals_made(before, name, key)
+}
+
+// The value that a field was last set to, or the items that were appended since it was last unset
+// and haven't been withdrawn.
 spec fn values_given<K: FieldKey, V: Equal + Owned + Copy>(changes: [Change<K, V>], key: K) -> [V] {
   last = changes.last() else return []
   before = values_given(changes[..changes.size - 1], key)
@@ -774,14 +830,14 @@ spec fn first_mistake<K: FieldKey, V: Equal + Owned + Copy>(
   if first_mistake(before) is some(mistake) { return mistake }
   match last {
     :set(key, _) if key.merge_rule() is :append => :needs_append(key)
-    :set(key, _) if key.merge_rule() is :combine and is_filled(before, key) => :set_twice(key)
+    :set(key, _) if key.merge_rule() is :combine and is_given(before, key) => :set_twice(key)
     :append(key, _) if key.merge_rule() is not :append => :needs_set(key)
     :withdraw(key, _) if key.merge_rule() is not :append => :needs_list(key)
     else => none
   }
 }
 
-// A new layer's field has a value if its last change gives it one, and holds just what was given.
+// A new layer's field has a value if its changes leave it one, and holds just what was given.
 spec fn has_values_given<K: FieldKey, V: Equal + Owned + Copy, Name: Owned + Copy>(
   changes: [Change<K, V>],
   key: K,
@@ -799,12 +855,11 @@ spec fn is_record_of<K: FieldKey, V: Equal + Owned + Copy, Name: Owned + Copy>(
   key: K,
   found: Field<V, Name>?,
 ) -> Bool {
-  is_given =
-    changes.any(change => change is :set(changed, _) | :append(changed, _) and changed == key)
+  is_changed = changes.any(change => key_of(change) == key)
   is_unset = changes.any(change => change is :unset(changed) and changed == key)
-  field = found else return not is_given and not is_unset
+  field = found else return not is_changed
 
-  (is_given or is_unset)
+  is_changed
     and (field.value is none or identical(field.contributors, [name]))
     and if is_unset { identical(field.unset_by, some(name)) } else { field.unset_by is none }
 }

@@ -1,0 +1,149 @@
+// The lemmas behind the claims of `Layer.of`.
+part of layers
+
+// What's true of each field after some of a layer's changes.
+spec fn is_built<K: FieldKey, V: Equal + Owned + Copy, Name: Owned + Copy>(
+  changes: [Change<K, V>],
+  name: Name,
+  key: K,
+  found: Ledger<V, Name>?,
+) -> Bool {
+  opaque
+  is_record_of(changes, name, key, found?.field)
+    and has_values_given(changes, key, found?.field)
+    and identical(summary(found).withdrawals, withdrawals_made(changes, name, key))
+    and is_given_items(changes, key)
+      == (key.merge_rule() is :append and found is some(ledger) and has_had_items(ledger))
+    and (is_given(changes, key) or not is_given_items(changes, key))
+}
+
+spec fn has_had_items<V: Equal + Owned + Copy, Name: Owned + Copy>(
+  ledger: Ledger<V, Name>,
+) -> Bool {
+  values_in(ledger.field).size > 0 or ledger.withdrawals.any(withdrawal => withdrawal.removed > 0)
+}
+
+// What one change does to its field.
+spec fn is_after<K: FieldKey, V: Equal + Owned + Copy, Name: Owned + Copy>(
+  name: Name,
+  change: Change<K, V>,
+  before: Ledger<V, Name>,
+  after: Ledger<V, Name>,
+) -> Bool {
+  match change {
+    :set(key, value) => key.merge_rule() is not :append
+      and identical(after.field.value, some(:single(value)))
+      and identical(after.field.contributors, [name])
+      and identical(after.field.unset_by, before.field.unset_by)
+      and identical(after.withdrawals, before.withdrawals)
+    :append(key, items) => key.merge_rule() is :append and is_appended(name, items, before, after)
+    :unset(_) => after.field.value is none
+      and identical(after.field.unset_by, some(name))
+      and after.withdrawals.size == 0
+    :withdraw(key, item) => key.merge_rule() is :append and is_withdrawn(name, item, before, after)
+  }
+}
+
+spec fn is_appended<V: Equal + Owned + Copy, Name: Owned + Copy>(
+  name: Name,
+  items: [V],
+  before: Ledger<V, Name>,
+  after: Ledger<V, Name>,
+) -> Bool {
+  identical(values_in(after.field), values_in(before.field) + items)
+    and (after.field.value is not none)
+      == (before.field.value is not none or items.size > 0 or not has_had_items(before))
+    and (after.field.value is none
+      or identical(
+        after.field.contributors,
+        if before.field.value is none { [name] } else { before.field.contributors },
+      ))
+    and identical(after.field.unset_by, before.field.unset_by)
+    and identical(after.withdrawals, before.withdrawals)
+}
+
+spec fn is_withdrawn<V: Equal + Owned + Copy, Name: Owned + Copy>(
+  name: Name,
+  item: V,
+  before: Ledger<V, Name>,
+  after: Ledger<V, Name>,
+) -> Bool {
+  items = values_in(before.field)
+  last = after.withdrawals.last() else return false
+  identical(values_in(after.field), items.filter(other => other != item))
+    and (after.field.value is not none)
+      == (before.field.value is not none and (items.size == 0 or values_in(after.field).size > 0))
+    and (after.field.value is none
+      or identical(after.field.contributors, before.field.contributors))
+    and identical(after.field.unset_by, before.field.unset_by)
+    and identical(after.withdrawals, before.withdrawals + [last])
+    and identical(tally_of(last), Tally {
+      item,
+      layer: name,
+      removed: items.count(other => other == item),
+    })
+}
+
+proof fn built_is_explained<K: FieldKey, V: Equal + Owned + Copy, Name: Owned + Copy>(
+  changes: [Change<K, V>],
+  name: Name,
+  key: K,
+  found: Ledger<V, Name>?,
+) {
+  require is_built(changes, name, key, found)
+  claim is_record_of(changes, name, key, found?.field), has_values_given(changes, key, found?.field)
+  claim identical(summary(found).withdrawals, withdrawals_made(changes, name, key))
+  claim key.merge_rule() is :append or (found?.field.value is not none) == is_given(changes, key)
+}
+
+proof fn building_step<K: FieldKey, V: Equal + Owned + Copy, Name: Owned + Copy>(
+  changes: [Change<K, V>],
+  at: Int,
+  name: Name,
+  key: K,
+  before: Ledger<V, Name>?,
+  after: Ledger<V, Name>?,
+) {
+  require 0 <= at < changes.size, is_built(changes[..at], name, key, before)
+  require if key == key_of(changes[at]) {
+    after is some(ledger) and is_after(name, changes[at], before else Ledger {}, ledger)
+  } else {
+    identical(after, before)
+  }
+
+  claim is_built(changes[..at + 1], name, key, after)
+
+  done = changes[..at + 1]
+  prove identical(done[..at], changes[..at]) and identical(done.last(), some(changes[at]))
+  if changes[at] is :withdraw(_, item) { one_is_withdrawn(values_in(before?.field), item) }
+  prove is_record_of(done, name, key, after?.field)
+  prove identical(values_in(after?.field), values_given(done, key))
+  prove identical(summary(after).withdrawals, withdrawals_made(done, name, key))
+  prove is_given_items(done, key)
+    == (key.merge_rule() is :append and after is some(ledger) and has_had_items(ledger))
+  prove is_given(done, key) or not is_given_items(done, key)
+  prove (after?.field.value is not none) == is_filled(done, key)
+}
+
+// A list with at most one contributor keeps it, unless a withdrawal takes its last item.
+proof fn lone_share_is_left<V: Equal + Owned + Copy, Name: Owned + Copy>(
+  ledger: Ledger<V, Name>,
+  item: V,
+) {
+  require is_balanced(:append, ledger), ledger.field.contributors.size <= 1
+
+  spec items = values_in(ledger.field)
+  claim identical(items_left(items, [item]), items.filter(other => other != item))
+  claim identical(
+    names_in(shares_left(shares_in(ledger), [item])),
+    if items.size > 0 and items_left(items, [item]).size == 0 {
+      []
+    } else {
+      ledger.field.contributors
+    },
+  )
+
+  ledger_is_split(ledger)
+  one_is_withdrawn(items, item)
+  if shares_in(ledger).last() is some(share) { prove identical(share.values, items) }
+}
