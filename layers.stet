@@ -222,9 +222,14 @@ fn Ledger.apply<V: Equal + Owned + Copy, Name: Owned + Copy>(
       withdrawals[..at + 1].map(tally_of),
       withdrawals[..at].map(tally_of) + [tally_of(withdrawal)],
     )
-    removed = withdrawal.removed + @remove(withdrawal.item)
+    removed = withdrawal.removed.checked_add(@remove(withdrawal.item)) else count_overflowed()
     @withdrawals.push(Withdrawal { ..withdrawal, removed })
   }
+}
+
+// Items are counted as they're removed, one at a time, so it would take centuries to get here.
+internal fn count_overflowed() -> never {
+  panic("a withdrawal has removed too many items to count")
 }
 
 // Removes every equal item, and each contributor whose last item that takes. Returns how many items
@@ -417,7 +422,9 @@ pub fn merge<K: FieldKey, V: Equal + Owned + Copy, Name: Owned + Copy, E>(
   }
 
   var fields = take earlier.fields
+  spec var done = 0
   for key, ledger in later.fields {
+    invariant done == later.fields.size - _rest.size()
     invariant every other: K {
       if _rest.has(other) {
         identical(fields.get(other), (old earlier).ledger(other))
@@ -435,11 +442,28 @@ pub fn merge<K: FieldKey, V: Equal + Owned + Copy, Name: Owned + Copy, E>(
     invariant every other, kept in fields { is_sound(other.merge_rule(), kept) }
     invariant identical(
       fields.keys(),
-      (old earlier).keys() + later.keys()[..later.fields.size - _rest.size()]
-        .filter(other => (old earlier).field(other) is none),
+      (old earlier).keys()
+        + later.keys()[..done].filter(other => (old earlier).field(other) is none),
     )
 
+    spec before = fields
+    prove identical(before.get(key), (old earlier).ledger(key))
+      and identical(later.keys()[done], key)
+    proof filter_one_more(later.keys(), done, other => (old earlier).field(other) is none)
+
     merge_field(key, edit fields.get_or_insert(key, Ledger {}), ledger, combine)
+
+    // Taking the changed field apart from the others keeps the search short.
+    prove every other: K {
+      other == key or identical(fields.get(other), before.get(other))
+    }
+
+    prove identical(
+      fields.keys(),
+      if before.has(key) { before.keys() } else { before.keys() + [key] },
+    )
+    proof blank_is_unmentioned(key, before.get(key), ledger, fields[key], combine)
+    spec done += 1
   }
 
   Layer { fields }
@@ -874,8 +898,24 @@ spec fn is_merge_of<K: FieldKey, V: Equal + Owned + Copy, Name: Owned + Copy, E>
 ) -> Bool {
   opaque
   if later is none { return identical(merged, earlier) }
-  overlaid(key, summary(earlier), summary(later), combine) returns expected
-    and identical(summary(merged), expected)
+  below = summary(earlier)
+  above = summary(later)
+  after = summary(merged)
+  if above.unset_by is not none { return identical(after, above) }
+  if key.merge_rule() is :replace and above.value is not none {
+    return identical(after, Summary { ..above, unset_by: below.unset_by })
+  }
+
+  left = withdrawn_from(below, above.withdrawals)
+  identical(after.items, left.items + above.items)
+    and identical(after.breakdown, left.breakdown + above.breakdown)
+    and identical(after.withdrawals, left.withdrawals)
+    and identical(after.unset_by, below.unset_by)
+    and if below.value is some(first) and above.value is some(second) {
+      combine(key, first, second) returns both and identical(after.value, some(both))
+    } else {
+      identical(after.value, above.value else below.value)
+    }
 }
 
 // How `combine` fails on the values that a merge has to combine, or none if there aren't two or it
@@ -1000,6 +1040,7 @@ spec fn remembers<K: FieldKey, V: Equal + Owned + Copy, Name: Owned + Copy>(
     and identical(merged.unset_by(key), last_unset(stack, key))
 }
 
+// All that `field`, `breakdown` and `withdrawals` read.
 internal spec fn Layer.ledger(self, key: K) -> Ledger<V, Name>? { @fields.get(key) }
 
 // A withdrawal in a form that proofs can build, with no limit on its count.

@@ -1,11 +1,34 @@
 // The laws that relate several merges. This file is only here for its proofs, and the package's
 // users can't import it.
 import ./layers {
-  Change, FieldKey, Layer, Summary, all_keys, first_mentions, merge, merge_all, overlaid, stacked,
-  summary,
+  Change, Contribution, FieldKey, Layer, Summary, all_keys, count_overflowed, first_mentions,
+  items_in, items_left_join, items_left_twice, merge, merge_all, no_withdrawals, nothing_is_counted,
+  overlaid, recounted, recounted_in_two_goes, recounted_in_two_parts, share_of, shares_left_join,
+  shares_left_twice, stacked, summary, summary_says_all, withdrawn_from,
 }
 
 part proofs/stacks
+
+// The laws compare ledgers, and no reader can tell two identical ones apart.
+pub proof fn a_ledger_decides_every_answer<K: FieldKey, V: Equal + Owned + Copy, Name: Owned + Copy>(
+  a: Layer<K, V, Name>,
+  b: Layer<K, V, Name>,
+  key: K,
+) {
+  require identical(a.ledger(key), b.ledger(key))
+  claim identical(a.field(key), b.field(key)), identical(a.withdrawals(key), b.withdrawals(key))
+  claim if a.breakdown(key) returns first and b.breakdown(key) returns second {
+    identical(first, second)
+  }
+
+  if a.breakdown(key) returns first and b.breakdown(key) returns second {
+    prove first.size == second.size
+    prove every at in 0..first.size {
+      identical(first.map(share_of)[at], second.map(share_of)[at])
+        and identical(first[at], second[at])
+    }
+  }
+}
 
 pub proof fn merging_is_associative<K: FieldKey, V: Equal + Owned + Copy, Name: Owned + Copy>(
   a: Layer<K, V, Name>,
@@ -22,7 +45,25 @@ pub proof fn merging_is_associative<K: FieldKey, V: Equal + Owned + Copy, Name: 
       and merge(b, c, combine) returns bc
       and merge(ab, c, combine) returns left
       and merge(a, bc, combine) returns right {
-    identical(left.field(key), right.field(key))
+    identical(left.ledger(key), right.ledger(key))
+  }
+
+  if merge(a, b, combine) returns ab
+      and merge(b, c, combine) returns bc
+      and merge(ab, c, combine) returns left
+      and merge(a, bc, combine) returns right {
+    merge_overlays(key, a, b, combine)
+    merge_overlays(key, b, c, combine)
+    merge_overlays(key, ab, c, combine)
+    merge_overlays(key, a, bc, combine)
+    overlaying_is_associative(
+      key,
+      summary(a.ledger(key)),
+      summary(b.ledger(key)),
+      summary(c.ledger(key)),
+      combine,
+    )
+    summary_says_all(key, left, right)
   }
 }
 
@@ -41,7 +82,7 @@ pub proof fn any_run_can_be_merged_first<K: FieldKey, V: Equal + Owned + Copy, N
   claim if merge_all(stack, combine) returns whole
       and merge_all(stack[start..end], combine) returns run
       and merge_all(stack[..start] + [run] + stack[end..], combine) returns grouped {
-    identical(grouped.field(key), whole.field(key))
+    identical(grouped.ledger(key), whole.ledger(key))
   }
 
   if merge_all(stack, combine) returns whole
@@ -89,7 +130,7 @@ pub proof fn stacking_is_merging<K: FieldKey, V: Equal + Owned + Copy, Name: Own
   claim if merge_all(below, combine) returns lower
       and merge(lower, top, combine) returns merged
       and merge_all(stack, combine) returns whole {
-    identical(merged.field(key), whole.field(key))
+    identical(merged.ledger(key), whole.ledger(key))
   }
 
   // If either way succeeds, the other doesn't fail.
@@ -124,7 +165,7 @@ pub proof fn parts_can_be_merged<K: FieldKey, V: Equal + Owned + Copy, Name: Own
       and merge_all(stack[..cut], combine) returns lower
       and merge_all(stack[cut..], combine) returns upper
       and merge(lower, upper, combine) returns joined {
-    identical(joined.field(key), whole.field(key))
+    identical(joined.ledger(key), whole.ledger(key))
   }
 
   if merge_all(stack, combine) returns whole
@@ -147,16 +188,22 @@ pub proof fn empty_layer_changes_nothing<K: FieldKey, V: Equal + Owned + Copy, N
   combine: pure fn(K, V, V) -> V fails E,
 ) {
   claim if merge(Layer.empty(), layer, combine) returns merged {
-    identical(merged.field(key), layer.field(key)) and identical(merged.keys(), layer.keys())
+    identical(merged.ledger(key), layer.ledger(key)) and identical(merged.keys(), layer.keys())
   }
 
   claim if merge(layer, Layer.empty(), combine) returns merged {
-    identical(merged.field(key), layer.field(key)) and identical(merged.keys(), layer.keys())
+    identical(merged.ledger(key), layer.ledger(key)) and identical(merged.keys(), layer.keys())
   }
 
   // These merges can't fail, even if `combine` always does.
   claim not (merge(Layer.empty(), layer, combine) fails _)
   claim not (merge(layer, Layer.empty(), combine) fails _)
+
+  if merge(Layer.empty(), layer, combine) returns merged {
+    merge_overlays(key, Layer.empty(), layer, combine)
+    nothing_is_counted(summary(layer.ledger(key)).withdrawals)
+    summary_says_all(key, merged, layer)
+  }
 }
 
 // Once a layer unsets a field, nothing beneath it can be seen, whatever is merged over that layer
@@ -172,7 +219,14 @@ pub proof fn unset_values_never_return<K: FieldKey, V: Equal + Owned + Copy, Nam
 
   claim if merge(unsetting, refilling, combine) returns upper
       and merge(beneath, upper, combine) returns merged {
-    merged.unset_by(key) is not none and identical(merged.field(key), upper.field(key))
+    merged.unset_by(key) is not none and identical(merged.ledger(key), upper.ledger(key))
+  }
+
+  if merge(unsetting, refilling, combine) returns upper
+      and merge(beneath, upper, combine) returns merged {
+    merge_overlays(key, unsetting, refilling, combine)
+    merge_overlays(key, beneath, upper, combine)
+    summary_says_all(key, merged, upper)
   }
 }
 
@@ -187,7 +241,7 @@ pub proof fn unset_hides_the_stack_beneath<K: FieldKey, V: Equal + Owned + Copy,
 
   claim if merge_all(stack, combine) returns whole
       and merge_all(stack[at..], combine) returns upper {
-    whole.unset_by(key) is not none and identical(whole.field(key), upper.field(key))
+    whole.unset_by(key) is not none and identical(whole.ledger(key), upper.ledger(key))
   }
 
   if merge_all(stack, combine) returns whole and merge_all(stack[at..], combine) returns upper {
@@ -208,12 +262,22 @@ pub fn building_always_ends<K: FieldKey, V: Equal + Owned + Copy, Name: Owned + 
   Layer.of(name, changes)
 }
 
+pub fn itemizing_always_ends<K: FieldKey, V: Equal + Owned + Copy, Name: Owned + Copy>(
+  layer: Layer<K, V, Name>,
+  key: K,
+) -> List<Contribution<V, Name>> {
+  claim never panics
+  claim terminates
+
+  layer.breakdown(key)
+}
+
 pub fn merging_always_ends<K: FieldKey, V: Equal + Owned + Copy, Name: Owned + Copy, E>(
   take earlier: Layer<K, V, Name>,
   later: Layer<K, V, Name>,
   combine: pure fn(K, V, V) -> V fails E,
 ) -> Layer<K, V, Name> fails E {
-  claim never panics
+  claim never panics except [count_overflowed]
   claim terminates
 
   merge(earlier, later, combine)
@@ -223,7 +287,7 @@ pub fn stacking_always_ends<K: FieldKey, V: Equal + Owned + Copy, Name: Owned + 
   stack: [Layer<K, V, Name>],
   combine: pure fn(K, V, V) -> V fails E,
 ) -> Layer<K, V, Name> fails E {
-  claim never panics
+  claim never panics except [count_overflowed]
   claim terminates
 
   merge_all(stack, combine)

@@ -237,3 +237,32 @@ proof fn summary_is_faithful<K: FieldKey, V: Equal + Owned + Copy, Name: Owned +
 spec fn is_mentioned<V: Equal + Owned + Copy, Name: Owned + Copy>(field: Summary<V, Name>) -> Bool {
   field.breakdown.size > 0 or field.withdrawals.size > 0 or field.unset_by is not none
 }
+
+// A field has the kind of value that its rule calls for, so its summary loses nothing.
+internal proof fn summary_says_all<K: FieldKey, V: Equal + Owned + Copy, Name: Owned + Copy>(
+  key: K,
+  a: Layer<K, V, Name>,
+  b: Layer<K, V, Name>,
+) {
+  require identical(summary(a.ledger(key)), summary(b.ledger(key)))
+  claim identical(a.ledger(key), b.ledger(key))
+
+  summary_is_faithful(key, a)
+  summary_is_faithful(key, b)
+  if a.ledger(key) is some(first) and b.ledger(key) is some(second) {
+    ledger_is_split(first)
+    ledger_is_split(second)
+    ledger_is_paired(key.merge_rule(), first)
+    ledger_is_paired(key.merge_rule(), second)
+    prove identical(first.field, second.field)
+    prove identical(first.sizes, second.sizes)
+    prove identical(first.values, second.values)
+    prove first.withdrawals.size == second.withdrawals.size
+    prove every at in 0..first.withdrawals.size {
+      identical(first.withdrawals.map(tally_of)[at], second.withdrawals.map(tally_of)[at])
+        and identical(first.withdrawals[at], second.withdrawals[at])
+    }
+
+    prove identical(first.withdrawals, second.withdrawals)
+  }
+}

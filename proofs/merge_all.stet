@@ -1,5 +1,25 @@
-// The lemmas behind the claims of `merge_all`.
+// The lemmas behind the claims of `merge` and `merge_all`.
 part of layers
+
+// Merging into a new, blank ledger is merging over a field that isn't mentioned.
+proof fn blank_is_unmentioned<K: FieldKey, V: Equal + Owned + Copy, Name: Owned + Copy, E>(
+  key: K,
+  earlier: Ledger<V, Name>?,
+  later: Ledger<V, Name>,
+  merged: Ledger<V, Name>,
+  combine: pure fn(K, V, V) -> V fails E,
+) {
+  require is_merge_of(key, some(earlier else Ledger {}), later, merged, combine)
+  claim is_merge_of(key, earlier, later, merged, combine)
+}
+
+proof fn filter_one_more<K: FieldKey>(keys: [K], at: Int, is_kept: fn(K) -> Bool) {
+  require 0 <= at < keys.size
+  claim identical(
+    keys[..at + 1].filter(is_kept),
+    keys[..at].filter(is_kept) + if is_kept(keys[at]) { [keys[at]] } else { [] },
+  )
+}
 
 // The three steps say what one pass of the loop does, where `below` is the layers before `at`.
 proof fn success_step<K: FieldKey, V: Equal + Owned + Copy, Name: Owned + Copy, E>(

@@ -29,6 +29,19 @@ proof fn overlaying_is_associative<K: FieldKey, V: Equal + Owned + Copy, Name: O
     overlaid(key, overlaid(key, a, b, total), c, total),
     overlaid(key, a, overlaid(key, b, c, total), total),
   )
+
+  // These are what `b` and `c` withdraw, and what's left of `a` beneath `b`.
+  first = items_in(b.withdrawals)
+  second = items_in(c.withdrawals)
+  left = withdrawn_from(a, b.withdrawals)
+  carried = recounted(b.items, c.withdrawals)
+  prove identical(items_in(b.withdrawals + carried), first + second)
+  items_left_twice(a.items, first, second)
+  items_left_join(left.items, b.items, second)
+  shares_left_twice(a.breakdown, first, second)
+  shares_left_join(left.breakdown, b.breakdown, second)
+  recounted_in_two_goes(a.items, b.withdrawals, carried)
+  recounted_in_two_parts(left.items, b.items, c.withdrawals)
 }
 
 // A stack's field is that of its upper part, laid over that of its lower part.
@@ -55,6 +68,8 @@ proof fn stack_splits<K: FieldKey, V: Equal + Owned + Copy, Name: Owned + Copy>(
       summary(last.ledger(key)),
       total,
     )
+  } else {
+    no_withdrawals(stacked(key, lower, total))
   }
 }
 
@@ -83,16 +98,6 @@ proof fn run_is_replaceable<K: FieldKey, V: Equal + Owned + Copy, Name: Owned + 
   stack_splits(key, stack[..end], stack[end..], total)
 }
 
-// A field has the kind of value that its rule calls for, so its summary loses nothing.
-proof fn summary_says_all<K: FieldKey, V: Equal + Owned + Copy, Name: Owned + Copy>(
-  key: K,
-  a: Layer<K, V, Name>,
-  b: Layer<K, V, Name>,
-) {
-  require identical(summary(a.ledger(key)), summary(b.ledger(key)))
-  claim identical(a.field(key), b.field(key))
-}
-
 proof fn unset_restarts<K: FieldKey, V: Equal + Owned + Copy, Name: Owned + Copy, E>(
   key: K,
   stack: [Layer<K, V, Name>],
@@ -117,6 +122,8 @@ proof fn merge_overlays<K: FieldKey, V: Equal + Owned + Copy, Name: Owned + Copy
     overlaid(key, summary(earlier.ledger(key)), summary(later.ledger(key)), combine) returns both
       and identical(summary(merged.ledger(key)), both)
   }
+
+  no_withdrawals(summary(earlier.ledger(key)))
 }
 
 // Dropping the repeats from one stretch of keys doesn't move any key's first mention.
