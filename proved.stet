@@ -1,13 +1,14 @@
 // The laws that relate several merges. This file is only here for its proofs, and the package's
 // users can't import it.
 import ./layers {
-  Change, Contribution, FieldKey, Layer, Summary, all_keys, count_overflowed, first_mentions,
-  items_in, items_left_join, items_left_twice, merge, merge_all, no_withdrawals, nothing_is_counted,
-  overlaid, recounted, recounted_in_two_goes, recounted_in_two_parts, share_of, shares_left_join,
+  Change, Contribution, FieldKey, Layer, Summary, Withdrawal, all_keys, count_overflowed,
+  first_mentions, items_in, items_left, joined, one_is_withdrawn, own_values_add_up, Share, Tally,
+  items_left_join, items_left_twice, merge, merge_all, no_withdrawals, nothing_is_counted, overlaid,
+  recounted, recounted_in_two_goes, recounted_in_two_parts, share_of, shares_left_join,
   shares_left_twice, stacked, summary, summary_says_all, withdrawn_from,
 }
 
-part proofs/stacks
+part proofs/itemizing, proofs/stacks
 
 // The laws compare ledgers, and no reader can tell two identical ones apart.
 pub proof fn a_ledger_decides_every_answer<K: FieldKey, V: Equal + Owned + Copy, Name: Owned + Copy>(
@@ -250,8 +251,123 @@ pub proof fn unset_hides_the_stack_beneath<K: FieldKey, V: Equal + Owned + Copy,
   }
 }
 
-// Every call returns or fails, as long as the user's own functions do. These claims aren't on the
-// calls themselves, where they'd be false in any program whose `combine` can overflow.
+// Once a layer withdraws an item, the stack has an equal one only if that layer or a later one
+// does.
+pub proof fn withdrawn_items_never_return<K: FieldKey, V: Equal + Owned + Copy, Name: Owned + Copy, E>(
+  stack: [Layer<K, V, Name>],
+  at: Int,
+  key: K,
+  withdrawal: Withdrawal<V, Name>,
+  combine: pure fn(K, V, V) -> V fails E,
+) {
+  require 0 <= at < stack.size, key.merge_rule() is :append
+  require any made in stack[at].withdrawals(key) { identical(made, withdrawal) }
+  require every layer in stack[at..] {
+    every item in (layer.items(key) else []) { item != withdrawal.item }
+  }
+
+  claim if merge_all(stack, combine) returns whole {
+    every item in (whole.items(key) else []) { item != withdrawal.item }
+  }
+
+  withdrawn_stays_out(key, stack, at, withdrawal, combine)
+}
+
+// An item is only lost if a later layer unsets the field or withdraws an equal one.
+pub proof fn other_items_are_kept<K: FieldKey, V: Equal + Owned + Copy, Name: Owned + Copy, E>(
+  stack: [Layer<K, V, Name>],
+  at: Int,
+  key: K,
+  item: V,
+  combine: pure fn(K, V, V) -> V fails E,
+) {
+  require 0 <= at < stack.size, key.merge_rule() is :append
+  require holds(stack[at].items(key) else [], item)
+  require every layer in stack[at + 1..] {
+    layer.unset_by(key) is none and every made in layer.withdrawals(key) { item != made.item }
+  }
+
+  claim if merge_all(stack, combine) returns whole { holds(whole.items(key) else [], item) }
+
+  unwithdrawn_stays_in(key, stack, at, item, combine)
+}
+
+// Short of an unset, a merge leaves each item in its list or counts it as removed, just once.
+pub proof fn each_item_is_kept_or_counted<K: FieldKey, V: Equal + Owned + Copy, Name: Owned + Copy, E>(
+  earlier: Layer<K, V, Name>,
+  later: Layer<K, V, Name>,
+  key: K,
+  combine: pure fn(K, V, V) -> V fails E,
+) {
+  require key.merge_rule() is :append, later.unset_by(key) is none
+  claim if merge(earlier, later, combine) returns merged {
+    kept_or_counted(key, merged) == kept_or_counted(key, earlier) + kept_or_counted(key, later)
+  }
+
+  if merge(earlier, later, combine) returns merged {
+    merge_overlays(key, earlier, later, combine)
+    counts_match_losses(summary(earlier.ledger(key)).items, summary(later.ledger(key)).withdrawals)
+    counts_are_summarized(key, earlier)
+    counts_are_summarized(key, later)
+    counts_are_summarized(key, merged)
+  }
+}
+
+// A list's breakdown adds up in any layer, as `breakdown` claims. Any other field's does if there's
+// at most one contributor, as in a new layer, and merging keeps it so.
+pub proof fn lone_values_add_up<K: FieldKey, V: Equal + Owned + Copy, Name: Owned + Copy>(
+  layer: Layer<K, V, Name>,
+  key: K,
+  total: pure fn(K, V, V) -> V,
+) {
+  require key.merge_rule() is not :append, layer.contributors(key).size <= 1
+  claim adds_up(key, summary(layer.ledger(key)), total)
+
+  own_values_add_up(key, layer)
+}
+
+pub proof fn merged_values_add_up<K: FieldKey, V: Equal + Owned + Copy, Name: Owned + Copy, E>(
+  earlier: Layer<K, V, Name>,
+  later: Layer<K, V, Name>,
+  key: K,
+  combine: pure fn(K, V, V) -> V fails E,
+  total: pure fn(K, V, V) -> V,
+) {
+  require key.merge_rule() is not :append,
+    is_associative(key, total),
+    agrees_with(key, combine, total)
+  require adds_up(key, summary(earlier.ledger(key)), total),
+    adds_up(key, summary(later.ledger(key)), total)
+  claim if merge(earlier, later, combine) returns merged {
+    adds_up(key, summary(merged.ledger(key)), total)
+  }
+
+  merge_overlays(key, earlier, later, combine)
+  own_values_add_up(key, later)
+  overlay_adds_up(key, summary(earlier.ledger(key)), summary(later.ledger(key)), total)
+}
+
+pub proof fn stacked_values_add_up<K: FieldKey, V: Equal + Owned + Copy, Name: Owned + Copy, E>(
+  stack: [Layer<K, V, Name>],
+  key: K,
+  combine: pure fn(K, V, V) -> V fails E,
+  total: pure fn(K, V, V) -> V,
+) {
+  require key.merge_rule() is not :append,
+    is_associative(key, total),
+    agrees_with(key, combine, total)
+  require every layer in stack { adds_up(key, summary(layer.ledger(key)), total) }
+  claim if merge_all(stack, combine) returns whole {
+    adds_up(key, summary(whole.ledger(key)), total)
+  }
+
+  stack_agrees(key, stack, combine, total)
+  stack_adds_up(key, stack, total)
+}
+
+// Every call returns or fails, as long as the user's own functions do and no count passes the
+// largest Int. These claims aren't on the calls themselves, where they'd be false in any program
+// whose `combine` can overflow.
 pub fn building_always_ends<K: FieldKey, V: Equal + Owned + Copy, Name: Owned + Copy>(
   name: Name,
   take changes: List<Change<K, V>>,
@@ -291,6 +407,39 @@ pub fn stacking_always_ends<K: FieldKey, V: Equal + Owned + Copy, Name: Owned + 
   claim terminates
 
   merge_all(stack, combine)
+}
+
+spec fn holds<V: Equal + Owned + Copy>(items: [V], item: V) -> Bool {
+  any other in items { identical(other, item) }
+}
+
+spec fn kept_or_counted<K: FieldKey, V: Equal + Owned + Copy, Name: Owned + Copy>(
+  key: K,
+  layer: Layer<K, V, Name>,
+) -> Int {
+  summary(layer.ledger(key)).items.size + layer.withdrawals(key).sum(made => made.removed)
+}
+
+// The entries of a field's breakdown, combined in order, give its value.
+spec fn adds_up<K: FieldKey, V: Equal + Owned + Copy, Name: Owned + Copy>(
+  key: K,
+  field: Summary<V, Name>,
+  total: pure fn(K, V, V) -> V,
+) -> Bool {
+  identical(field.value, total_of(key, joined(field.breakdown), total))
+}
+
+spec fn total_of<K: FieldKey, V: Equal + Owned + Copy>(
+  key: K,
+  values: [V],
+  total: pure fn(K, V, V) -> V,
+) -> V? {
+  last = values.last() else return none
+  if total_of(key, values[..values.size - 1], total) is some(before) {
+    total(key, before, last)
+  } else {
+    last
+  }
 }
 
 spec fn is_associative<K: FieldKey, V: Equal + Owned + Copy>(

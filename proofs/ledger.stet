@@ -116,7 +116,7 @@ proof fn share_is_at<V: Equal + Owned + Copy, Name: Owned + Copy>(
   )
 }
 
-proof fn one_is_withdrawn<V: Equal + Owned + Copy>(items: [V], item: V) {
+internal proof fn one_is_withdrawn<V: Equal + Owned + Copy>(items: [V], item: V) {
   spec left = items_left(items, [item])
   claim identical(left, items.filter(other => other != item))
   claim left.size == items.count(other => other != item)
@@ -265,4 +265,20 @@ internal proof fn summary_says_all<K: FieldKey, V: Equal + Owned + Copy, Name: O
 
     prove identical(first.withdrawals, second.withdrawals)
   }
+}
+
+// A field that isn't a list has no withdrawals, and its lone contributor gave just its value.
+internal proof fn own_values_add_up<K: FieldKey, V: Equal + Owned + Copy, Name: Owned + Copy>(
+  key: K,
+  layer: Layer<K, V, Name>,
+) {
+  require key.merge_rule() is not :append
+
+  spec own = summary(layer.ledger(key))
+  claim own.withdrawals.size == 0
+  claim if layer.contributors(key).size <= 1 {
+    identical(joined(own.breakdown), if own.value is some(value) { [value] } else { [] })
+  }
+
+  if layer.ledger(key) is some(ledger) { ledger_is_paired(key.merge_rule(), ledger) }
 }
