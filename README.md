@@ -79,41 +79,45 @@ Your key type gives each field its rule, so layers can't disagree about it. It h
 
 `combine(key, earlier, later)` is only called for combined fields. It's up to you to keep it associative for each key, and to pass the same one to every merge. Adding floats isn't associative. If it fails, the merge fails with it. It's never given a value that a later layer in the same call unsets, so an unset can settle a conflict beneath it. But a run that you merge ahead of time can't know about the layers above it, and fails on its own conflicts.
 
-`merge_all` takes time in proportion to what the layers hold, plus a list's length for each withdrawal from it, plus your `combine` calls. Those only borrow their values, so one that joins texts or lists copies all that came before, each time. In a stack of many thousands of layers, use `:append` for those.
+`merge_all` takes time in proportion to what the layers hold, plus a list's items and contributors for each withdrawal from it, plus your `combine` calls. Those only borrow their values, so one that joins texts or lists copies all that came before, each time. In a stack of many thousands of layers, use `:append` for those.
 
 ## What's proved
 These hold for any types and rules. The claims are in layers.stet, and the laws about several calls are in proved.stet.
 
 **Building a layer**
 - `Layer.of` fails just when a change doesn't suit its rule or a combined field is set twice, and it reports the first such change.
-- Otherwise the layer has just the fields that its changes mention. Each holds the last value that it was set to, or the items that were appended, since its last unset. The layer names itself once for each field that has a value, and remembers each unset.
+- Otherwise the layer has just the fields that its changes mention. Each holds the last value that it was set to, or the items that were appended and not then withdrawn, since its last unset. A list that was given items and has none left has no value. The layer names itself once for each field that has a value, and remembers each unset, and each withdrawal since then with the number of items that it removed.
 
 **Merging**
-- `merge` replaces, appends or combines each field as its rule says, later over earlier, and leaves alone a field that only one side mentions.
-- `merge_all` gives each field the contributors, and the items or the value, of the layers from the last one that unset or replaced it onward, in order. It has just the fields that some layer mentions, and remembers the last unset of each.
+- `merge` replaces, appends or combines each field as its rule says, later over earlier, and leaves alone a field that only one side mentions. The later layer's withdrawals first remove the earlier one's equal items, in order, and each adds what it removed to its count. A contributor that loses its last item is dropped.
+- `merge_all` gives each field the contributors, the breakdown, and the items or the value, of the layers from the last one that unset or replaced it onward, in order, less what a later layer withdraws. It has just the fields that some layer mentions, and remembers the last unset of each, and the withdrawals since then with their counts.
 - Both fail just when `combine` fails on values that the result would have kept, and with a failure that it gave.
 - Once a stack has merged, putting a layer on top with `merge` gives the fields that `merge_all` gives for the longer stack, and if either way succeeds, the other doesn't fail.
 
 **Reading**
 - `value`, `items`, `contributors` and `unset_by` agree with `field`.
+- `breakdown` and `withdrawals` give just what building and merging are claimed to record.
 - `keys` lists just the fields that `field` finds, once each, in order of first mention.
 
 **The laws**
-- Merging any run of adjacent layers ahead of time with `merge_all` changes no value, contributor or unset, and not the order of the keys. Nor does any field change if you cut a stack in two and join the parts with `merge`, or regroup three layers.
+- Merging any run of adjacent layers ahead of time with `merge_all` changes no value, contributor, unset, breakdown or withdrawal, counts included, and not the order of the keys. Nor does any field change if you cut a stack in two and join the parts with `merge`, or regroup three layers.
 - The empty layer changes no field on either side, and merging with it can't fail.
 - Nothing beneath an unset comes back, in a stack of any depth, even if the field is refilled and those layers are merged first.
-- `Layer.of`, `merge` and `merge_all` always finish, and never panic.
+- Once a layer withdraws an item, a stack has an equal one only if that layer or a later one does. An item is only lost if a later layer unsets the field or withdraws an equal one.
+- Short of an unset, `merge` keeps each item or counts it as removed: the items and the counts add up to the same total before and after.
+- A breakdown names just the field's contributors, in order, and is empty just when there's no value. A list's entries join up to the list, and a lone entry is the value. A combined field's entries, combined in order, give its value: that's true of a new layer, and `merge` and `merge_all` keep it true.
+- `Layer.of`, `merge`, `merge_all` and `breakdown` always finish, and never panic, unless one withdrawal's count passes the largest Int. That would take centuries of removing items.
 
 **Where the proofs stop**
-- The first law needs an associative `combine` that's the same in every merge, and nothing checks yours. If it can fail, it has to agree with some associative function wherever it succeeds, as a checked sum does with a wrapping one. The law then compares merges that succeed, since one grouping may fail where another doesn't. Regrouping three layers with `merge` alone is proved for a `combine` that can't fail.
-- The last law supposes that your `combine` and `merge_rule`, and hashing and comparing your keys, finish without a panic, and that memory doesn't run out.
+- The first law, and the one on a combined field's entries, need an associative `combine` that's the same in every merge, and nothing checks yours. If it can fail, it has to agree with some associative function wherever it succeeds, as a checked sum does with a wrapping one. The laws then compare merges that succeed, since one grouping may fail where another doesn't. Regrouping three layers with `merge` alone is proved for a `combine` that can't fail.
+- The last law supposes that your `combine` and `merge_rule`, hashing and comparing your keys, and comparing your values, finish without a panic, and that memory doesn't run out.
 
 ## What's only tested or checked
 - Calling `value` on a list field, or `items` on any other, is caught at run time, by a panic. Tests cover both.
 - If `combine` would fail on several fields, tests show that a merge reports the first that it meets, going through each layer's keys in order. The proof allows any of them.
 - That `combine` isn't even called on a discarded value, where it might panic, is only tested.
 - If `combine` fails on the same values however they're grouped, tests show that merging a run ahead of time, where that succeeds, doesn't change whether the stack fails.
-- The text of each `Mistake` is only tested.
-- So is speed. A script merges a million layers, and three layers of a million fields.
+- The text of each `Mistake` is only tested, and so is `==` on layers.
+- So is speed. A script merges a million layers, and three layers of a million fields. It also makes 1,000 withdrawals from a list of 100,000 texts, which takes about half a second if one layer gave them, and two seconds if each came from its own.
 
-tests/model.tests also compares stacks, groupings and failures with a slow model, which is written separately from the claims.
+tests/model.tests also compares stacks, groupings and failures with a slow model, and tests/withdrawals.tests compares withdrawals and their counts with another. Both are written separately from the claims.
