@@ -206,8 +206,8 @@ fn Ledger.apply<V: Equal + Owned + Copy, Name: Owned + Copy>(
 
   proof no_withdrawals(summary(self))
   for at, withdrawal in withdrawals {
+    // Only a list has withdrawals, so any other field is left as it was.
     invariant if at == 0 { identical(self, old self) } else { is_balanced(:append, self) }
-    invariant @withdrawals.size >= at
     invariant identical(
       summary(self),
       withdrawn_from(summary(old self), withdrawals[..at].map(tally_of)),

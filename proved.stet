@@ -21,14 +21,6 @@ pub proof fn a_ledger_decides_every_answer<K: FieldKey, V: Equal + Owned + Copy,
   claim if a.breakdown(key) returns first and b.breakdown(key) returns second {
     identical(first, second)
   }
-
-  if a.breakdown(key) returns first and b.breakdown(key) returns second {
-    prove first.size == second.size
-    prove every at in 0..first.size {
-      identical(first.map(share_of)[at], second.map(share_of)[at])
-        and identical(first[at], second[at])
-    }
-  }
 }
 
 pub proof fn merging_is_associative<K: FieldKey, V: Equal + Owned + Copy, Name: Owned + Copy>(
@@ -322,8 +314,6 @@ pub proof fn lone_values_add_up<K: FieldKey, V: Equal + Owned + Copy, Name: Owne
 ) {
   require key.merge_rule() is not :append, layer.contributors(key).size <= 1
   claim adds_up(key, summary(layer.ledger(key)), total)
-
-  own_values_add_up(key, layer)
 }
 
 pub proof fn merged_values_add_up<K: FieldKey, V: Equal + Owned + Copy, Name: Owned + Copy, E>(

@@ -142,8 +142,4 @@ proof fn lone_share_is_left<V: Equal + Owned + Copy, Name: Owned + Copy>(
       ledger.field.contributors
     },
   )
-
-  ledger_is_split(ledger)
-  one_is_withdrawn(items, item)
-  if shares_in(ledger).last() is some(share) { prove identical(share.values, items) }
 }

@@ -19,12 +19,8 @@ proof fn withdrawn_stays_out<K: FieldKey, V: Equal + Owned + Copy, Name: Owned +
   }
 
   own = summary(stack[stack.size - 1].ledger(key))
-  prove identical(own.items, stack[stack.size - 1].items(key) else [])
-  prove every item in own.items { item != withdrawal.item }
   if at < stack.size - 1 {
     withdrawn_stays_out(key, stack[..stack.size - 1], at, withdrawal, combine)
-  } else {
-    prove holds(items_in(own.withdrawals), withdrawal.item)
   }
 
   if stacked(key, stack[..stack.size - 1], combine) returns below {
@@ -60,7 +56,6 @@ proof fn unwithdrawn_stays_in<K: FieldKey, V: Equal + Owned + Copy, Name: Owned 
   if stacked(key, stack[..stack.size - 1], combine) returns below {
     left = items_left(below.items, items_in(own.withdrawals))
     prove holds(left, item) or holds(own.items, item)
-    prove holds(left + own.items, item)
   }
 }
 
@@ -107,13 +102,7 @@ proof fn totals_join<K: FieldKey, V: Equal + Owned + Copy>(
     if lower is some(x) and upper is some(y) { some(total(key, x, y)) } else { upper else lower },
   )
 
-  if second.size > 0 {
-    totals_join(key, first, second[..second.size - 1], total)
-    prove identical(
-      (first + second)[..first.size + second.size - 1],
-      first + second[..second.size - 1],
-    )
-  }
+  if second.size > 0 { totals_join(key, first, second[..second.size - 1], total) }
 }
 
 proof fn overlay_adds_up<K: FieldKey, V: Equal + Owned + Copy, Name: Owned + Copy>(
@@ -127,11 +116,6 @@ proof fn overlay_adds_up<K: FieldKey, V: Equal + Owned + Copy, Name: Owned + Cop
   claim adds_up(key, overlaid(key, below, above, total), total)
 
   no_withdrawals(below)
-  prove identical(withdrawn_from(below, above.withdrawals), below)
-  prove identical(
-    joined(below.breakdown + above.breakdown),
-    joined(below.breakdown) + joined(above.breakdown),
-  )
   totals_join(key, joined(below.breakdown), joined(above.breakdown), total)
 }
 
@@ -147,7 +131,6 @@ proof fn stack_adds_up<K: FieldKey, V: Equal + Owned + Copy, Name: Owned + Copy>
   if stack.last() is some(last) {
     rest = stack[..stack.size - 1]
     stack_adds_up(key, rest, total)
-    own_values_add_up(key, last)
     overlay_adds_up(key, stacked(key, rest, total), summary(last.ledger(key)), total)
   }
 }

@@ -21,8 +21,6 @@ proof fn split_loses_nothing<V: Equal + Owned + Copy, Name: Owned + Copy>(
     identical(joined(shares), items)
 
   if sizes.last() is some(size) {
-    prove sizes[..sizes.size - 1].sum() == items.size - size
-    prove size <= items.size
     split_loses_nothing(
       names[..names.size - 1],
       sizes[..sizes.size - 1],
@@ -43,9 +41,6 @@ proof fn split_is_unique<V: Equal + Owned + Copy, Name: Owned + Copy>(
     rest = shares[..shares.size - 1]
     split_is_unique(rest, sizes[..sizes.size - 1])
     prove identical(joined(shares), joined(rest) + last.values)
-    prove identical(names_in(shares)[..shares.size - 1], names_in(rest))
-    prove identical(joined(shares)[..joined(rest).size], joined(rest))
-    prove identical(joined(shares)[joined(rest).size..], last.values)
   }
 }
 
@@ -108,12 +103,6 @@ proof fn share_is_at<V: Equal + Owned + Copy, Name: Owned + Copy>(
   spec end = start + shares[at].values.size
   claim end == joined(shares[..at + 1]).size, end <= joined(shares).size
   claim identical(joined(shares)[start..end], shares[at].values)
-
-  prove identical(shares, shares[..at] + [shares[at]] + shares[at + 1..])
-  prove identical(
-    joined(shares),
-    joined(shares[..at]) + shares[at].values + joined(shares[at + 1..]),
-  )
 }
 
 internal proof fn one_is_withdrawn<V: Equal + Owned + Copy>(items: [V], item: V) {
@@ -146,8 +135,6 @@ proof fn shares_left_join_up<V: Equal + Owned + Copy, Name: Owned + Copy>(
   if shares.last() is some(last) {
     rest = shares[..shares.size - 1]
     shares_left_join_up(rest, withdrawn)
-    prove identical(joined(shares), joined(rest) + last.values)
-    items_left_join(joined(rest), last.values, withdrawn)
   }
 }
 
@@ -163,11 +150,7 @@ internal proof fn nothing_is_withdrawn<V: Equal + Owned + Copy, Name: Owned + Co
   if shares.last() is some(last) {
     rest = shares[..shares.size - 1]
     nothing_is_withdrawn(rest, withdrawn)
-    prove identical(joined(shares), joined(rest) + last.values)
     items_left_join(joined(rest), last.values, withdrawn)
-    prove if items_left(last.values, withdrawn).size == last.values.size {
-      identical(items_left(last.values, withdrawn), last.values)
-    }
   }
 }
 
@@ -186,8 +169,6 @@ proof fn pairs_join<V: Equal + Owned + Copy, Name: Owned + Copy>(
   if more_names.size > 0 {
     last = more_names.size - 1
     pairs_join(names, values, more_names[..last], more_values[..last])
-    prove identical((names + more_names)[..names.size + last], names + more_names[..last])
-    prove identical((values + more_values)[..names.size + last], values + more_values[..last])
   }
 }
 
@@ -212,7 +193,6 @@ proof fn ledgers_join<V: Equal + Owned + Copy, Name: Owned + Copy>(
     ledger_is_split(below)
     ledger_is_split(above)
     prove identical(names_in(shares), names)
-    prove identical(joined(shares), values_in(below.field) + values_in(above.field))
     split_is_unique(shares, sizes)
   } else {
     pairs_join(below.field.contributors, below.values, above.field.contributors, above.values)
@@ -247,23 +227,11 @@ internal proof fn summary_says_all<K: FieldKey, V: Equal + Owned + Copy, Name: O
   require identical(summary(a.ledger(key)), summary(b.ledger(key)))
   claim identical(a.ledger(key), b.ledger(key))
 
-  summary_is_faithful(key, a)
-  summary_is_faithful(key, b)
   if a.ledger(key) is some(first) and b.ledger(key) is some(second) {
     ledger_is_split(first)
     ledger_is_split(second)
     ledger_is_paired(key.merge_rule(), first)
     ledger_is_paired(key.merge_rule(), second)
-    prove identical(first.field, second.field)
-    prove identical(first.sizes, second.sizes)
-    prove identical(first.values, second.values)
-    prove first.withdrawals.size == second.withdrawals.size
-    prove every at in 0..first.withdrawals.size {
-      identical(first.withdrawals.map(tally_of)[at], second.withdrawals.map(tally_of)[at])
-        and identical(first.withdrawals[at], second.withdrawals[at])
-    }
-
-    prove identical(first.withdrawals, second.withdrawals)
   }
 }
 
@@ -279,6 +247,4 @@ internal proof fn own_values_add_up<K: FieldKey, V: Equal + Owned + Copy, Name: 
   claim if layer.contributors(key).size <= 1 {
     identical(joined(own.breakdown), if own.value is some(value) { [value] } else { [] })
   }
-
-  if layer.ledger(key) is some(ledger) { ledger_is_paired(key.merge_rule(), ledger) }
 }

@@ -117,17 +117,9 @@ proof fn stacked_lists<K: FieldKey, V: Equal + Owned + Copy, Name: Owned + Copy,
     own = summary(last.ledger(key))
     if last.field(key) is some(field)
         and (field.unset_by is not none or key.merge_rule() is :replace) {
-      prove identical(visible, [last])
-      prove identical(
-        surviving_shares(key, visible, withdrawn),
-        shares_left(own.breakdown, withdrawn),
-      )
-      prove identical(surviving_items(key, visible, withdrawn), items_left(own.items, withdrawn))
       prove own.unset_by is not none or own.value is not none
     } else if stacked(key, rest, combine) returns below {
       stacked_lists(key, rest, items_in(own.withdrawals) + withdrawn, combine)
-      prove identical(visible[..visible.size - 1], rest[first_visible(rest, key)..])
-      prove identical(visible.last(), some(last))
       left = withdrawn_from(below, own.withdrawals)
       items_left_twice(below.items, items_in(own.withdrawals), withdrawn)
       items_left_join(left.items, own.items, withdrawn)

@@ -60,7 +60,6 @@ proof fn stack_splits<K: FieldKey, V: Equal + Owned + Copy, Name: Owned + Copy>(
   if upper.last() is some(last) {
     rest = upper[..upper.size - 1]
     stack_splits(key, lower, rest, total)
-    prove identical((lower + upper)[..lower.size + upper.size - 1], lower + rest)
     overlaying_is_associative(
       key,
       stacked(key, lower, total),
@@ -95,6 +94,8 @@ proof fn run_is_replaceable<K: FieldKey, V: Equal + Owned + Copy, Name: Owned + 
 
   // Both stacks lay the same upper part over that.
   stack_splits(key, stack[..start] + [run], stack[end..], total)
+
+  // The prover finds this half by itself, but the argument needs both.
   stack_splits(key, stack[..end], stack[end..], total)
 }
 

@@ -26,10 +26,6 @@ internal proof fn shares_left_join<V: Equal + Owned + Copy, Name: Owned + Copy>(
 
   if second.size > 0 {
     shares_left_join(first, second[..second.size - 1], withdrawn)
-    prove identical(
-      (first + second)[..first.size + second.size - 1],
-      first + second[..second.size - 1],
-    )
   }
 }
 
@@ -47,11 +43,6 @@ internal proof fn shares_left_twice<V: Equal + Owned + Copy, Name: Owned + Copy>
     rest = shares[..shares.size - 1]
     shares_left_twice(rest, first, second)
     items_left_twice(last.values, first, second)
-    shares_left_join(
-      shares_left(rest, first),
-      [Share { layer: last.layer, values: items_left(last.values, first) }],
-      second,
-    )
   }
 }
 
@@ -61,8 +52,6 @@ internal proof fn no_withdrawals<V: Equal + Owned + Copy, Name: Owned + Copy>(
   claim identical(items_left(field.items, []), field.items)
   claim identical(shares_left(field.breakdown, []), field.breakdown)
   claim identical(withdrawn_from(field, []), field)
-
-  prove identical(items_left(joined(field.breakdown), []), joined(field.breakdown))
 
   nothing_is_withdrawn(field.breakdown, [])
 }
@@ -82,7 +71,6 @@ proof fn one_more_withdrawal<V: Equal + Owned + Copy, Name: Owned + Copy>(
   })
 
   prove identical(items_in(tallies + [tally]), items_in(tallies) + [tally.item])
-  prove identical((tallies + [tally])[..tallies.size], tallies)
   items_left_twice(field.items, items_in(tallies), [tally.item])
   shares_left_twice(field.breakdown, items_in(tallies), [tally.item])
 }
@@ -108,8 +96,6 @@ internal proof fn recounted_in_two_goes<V: Equal + Owned + Copy, Name: Owned + C
   if second.size > 0 {
     rest = second[..second.size - 1]
     recounted_in_two_goes(items, first, rest)
-    prove identical((first + second)[..first.size + second.size - 1], first + rest)
-    prove identical(items_in(first + rest), items_in(first) + items_in(rest))
     items_left_twice(items, items_in(first), items_in(rest))
   }
 }
@@ -125,6 +111,5 @@ internal proof fn recounted_in_two_parts<V: Equal + Owned + Copy, Name: Owned + 
     rest = tallies[..tallies.size - 1]
     recounted_in_two_parts(lower, upper, rest)
     items_left_join(lower, upper, items_in(rest))
-    prove identical(recounted(upper, tallies)[..rest.size], recounted(upper, rest))
   }
 }
