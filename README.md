@@ -82,7 +82,7 @@ Your key type gives each field its rule, so layers can't disagree about it. It h
 `merge_all` takes time in proportion to what the layers hold, plus a list's items and contributors for each withdrawal from it, plus your `combine` calls. Those only borrow their values, so one that joins texts or lists copies all that came before, each time. In a stack of many thousands of layers, use `:append` for those.
 
 ## What's proved
-These hold for any types and rules. The claims are in layers.stet, and the laws about several calls are in proved.stet.
+These hold for any rules, keys and names, and for any values whose `==` is true just when they're the same. Those on building, merging and itemizing are proved for floats too. The claims are in layers.stet, and the laws about several calls are in proved.stet.
 
 **Building a layer**
 - `Layer.of` fails just when a change doesn't suit its rule or a combined field is set twice, and it reports the first such change.
@@ -117,6 +117,7 @@ These hold for any types and rules. The claims are in layers.stet, and the laws 
 - If `combine` would fail on several fields, tests show that a merge reports the first that it meets, going through each layer's keys in order. The proof allows any of them.
 - That `combine` isn't even called on a discarded value, where it might panic, is only tested.
 - If `combine` fails on the same values however they're grouped, tests show that merging a run ahead of time, where that succeeds, doesn't change whether the stack fails.
+- Values with an `equals` of their own, or that hold floats inside them, are only tested. The laws aren't proved for floats either.
 - The text of each `Mistake` is only tested, and so is `==` on layers.
 - So is speed. A script merges a million layers, and three layers of a million fields. It also makes 1,000 withdrawals from a list of 100,000 texts, which takes about half a second if one layer gave them, and two seconds if each came from its own.
 

@@ -399,6 +399,17 @@ pub fn stacking_always_ends<K: FieldKey, V: Equal + Owned + Copy, Name: Owned + 
   merge_all(stack, combine)
 }
 
+// The prover's stand-in for any type takes equal values to be identical, which floats needn't be.
+// These calls have the claims of building, merging and itemizing proved for floats too.
+pub fn floats_are_covered<K: FieldKey, E>(
+  take changes: List<Change<K, F64>>,
+  stack: [Layer<K, F64, Int>],
+  key: K,
+  combine: pure fn(K, F64, F64) -> F64 fails E,
+) -> List<Contribution<F64, Int>> {
+  merge(merge_all(stack, combine), Layer.of(0, changes), combine).breakdown(key)
+}
+
 spec fn holds<V: Equal + Owned + Copy>(items: [V], item: V) -> Bool {
   any other in items { identical(other, item) }
 }

@@ -188,13 +188,22 @@ test "layers that differ only in a withdrawal aren't equal" {
   expect waiver != Terms.of("customer", [:append(:fees, [50]), :withdraw(:fees, 50)])
 }
 
+fn keep_later(_key: Term, _earlier: F64, later: F64) -> F64 { later }
+
 test "floats match by their own equality" {
   nan = 0.0 / 0.0
   standard = Layer<Term, F64, Text>.of("standard", [:append(:fees, [-0.0, nan, 1.5, 0.0])])
   customer = Layer<Term, F64, Text>.of("customer", [:withdraw(:fees, 0.0), :withdraw(:fees, nan)])
-  terms = merge(standard, customer, (_key, _earlier, later) => later)
+  terms = merge(standard, customer, keep_later)
   expect terms.items(:fees) is some([first, second]) and first.is_nan() and second == 1.5
   expect terms.withdrawals(:fees).map(withdrawal => withdrawal.removed) == [2, 0]
+
+  // A run that's merged ahead of time counts the same items.
+  stacked =
+    merge(standard, terms, keep_later).withdrawals(:fees).map(withdrawal => withdrawal.removed)
+  whole = merge_all([standard, standard, customer], keep_later)
+  expect stacked == [4, 0]
+    and whole.withdrawals(:fees).map(withdrawal => withdrawal.removed) == [4, 0]
 }
 
 // A charge is the same one whatever its amount.
