@@ -12,9 +12,10 @@ pub type Rule = replace | append | combine
 // that are built or merged in different places can't disagree about it.
 pub trait FieldKey: Key + Copy + Owned { merge_rule(self) -> Rule uses nothing }
 
-// One thing that a layer says. `append` and `withdraw` are for list fields, and `set` is for the
-// others. A withdrawal removes every equal item beneath it.
-pub type Change<K, V> = set(K, V) | append(K, List<V>) | unset(K) | withdraw(K, V)
+// One thing that a layer says. `append` and `withdraw` are for list fields, and `set` and
+// `fallback` are for the others. A withdrawal removes every equal item beneath it. A fallback is a
+// set that does nothing if the field has a value beneath it.
+pub type Change<K, V> = set(K, V) | append(K, List<V>) | unset(K) | withdraw(K, V) | fallback(K, V)
 
 // Why a layer's changes were refused, with the key of the first bad one.
 pub type Mistake<K> = needs_append(K) | needs_set(K) | set_twice(K) | needs_list(K)
@@ -61,6 +62,10 @@ internal data Ledger<V, Name> {
   // Those since the last unset. They've been applied to the items here, and a later merge still has
   // to apply them to whatever is beneath.
   withdrawals: List<Withdrawal<V, Name>> = [],
+  // Whether the first of `values` is a fallback, which a later merge has to drop if it finds a
+  // value beneath. One that's above an unset can never meet a value, so it's kept as an ordinary
+  // set.
+  has_fallback: Bool = false,
 }
 
 // One layer, or any number of adjacent ones that have been merged.
@@ -119,8 +124,9 @@ pub fn Layer.of(name: Name, take changes: List<Change<K, V>>) -> Layer<K, V, Nam
       (old changes)[..at].map(key_of) + [changed],
     )
 
+    is_fallback = change is :fallback(_, _)
     match take change {
-      :set(key, value) => {
+      :set(key, value) | :fallback(key, value) => {
         if key.merge_rule() is :append { fail Mistake.needs_append(key) }
         edit ledger = fields.get_or_insert(key, Ledger {})
 
@@ -129,9 +135,12 @@ pub fn Layer.of(name: Name, take changes: List<Change<K, V>>) -> Layer<K, V, Nam
           fail Mistake.set_twice(key)
         }
 
-        ledger.values = [value]
-        ledger.field.contributors = [name]
-        ledger.field.value = :single(value)
+        if not is_fallback or ledger.field.value is none {
+          ledger.values = [value]
+          ledger.field.contributors = [name]
+          ledger.field.value = :single(value)
+          ledger.has_fallback = is_fallback and ledger.field.unset_by is none
+        }
       }
       :append(key, items) => {
         if key.merge_rule() is not :append { fail Mistake.needs_set(key) }
@@ -626,11 +635,22 @@ fn merge_field<K: FieldKey, V: Equal + Owned + Copy, Name: Owned + Copy, E>(
   proof ledgers_join(key.merge_rule(), below, above)
 
   if later.field.value is none { return }
+  if later.has_fallback and edit earlier.field.value is some(:single(value)) {
+    // The later value includes the fallback, and `combine` can't be undone, so any values above the
+    // fallback are combined afresh. Keeping their total ready would take calls of `combine` that an
+    // ordinary set doesn't make, and those might fail.
+    for own in later.values[1..] { value = combine(key, value, own) }
+    earlier.field.contributors.extend(later.field.contributors[1..])
+    earlier.values.extend(later.values[1..])
+    return
+  }
+
   if key.merge_rule() is :replace or earlier.field.value is none {
     earlier.field.value = later.field.value
     earlier.field.contributors = later.field.contributors
     earlier.sizes = later.sizes
     earlier.values = later.values
+    earlier.has_fallback = later.has_fallback and earlier.field.unset_by is none
     return
   }
 
@@ -762,7 +782,7 @@ spec fn values_in<V: Equal + Owned + Copy, Name: Owned + Copy>(field: Field<V, N
 
 spec fn key_of<K: FieldKey, V: Equal + Owned + Copy>(change: Change<K, V>) -> K {
   match change {
-    :set(key, _) | :append(key, _) | :unset(key) | :withdraw(key, _) => key
+    :set(key, _) | :append(key, _) | :unset(key) | :withdraw(key, _) | :fallback(key, _) => key
   }
 }
 
@@ -842,6 +862,7 @@ spec fn values_after<K: FieldKey, V: Equal + Owned + Copy>(
     :append(_, items) => before + items
     :unset(_) => []
     :withdraw(_, item) => before.filter(other => other != item)
+    :fallback(_, value) => if before.is_empty() { [value] } else { before }
   }
 }
 
@@ -853,8 +874,10 @@ spec fn first_mistake<K: FieldKey, V: Equal + Owned + Copy>(
   before = changes[..changes.size - 1]
   if first_mistake(before) is some(mistake) { return mistake }
   match last {
-    :set(key, _) if key.merge_rule() is :append => :needs_append(key)
-    :set(key, _) if key.merge_rule() is :combine and is_given(before, key) => :set_twice(key)
+    :set(key, _) | :fallback(key, _) if key.merge_rule() is :append => :needs_append(key)
+    :set(key, _) | :fallback(key, _) if key.merge_rule() is :combine and is_given(before, key) => {
+      :set_twice(key)
+    }
     :append(key, _) if key.merge_rule() is not :append => :needs_set(key)
     :withdraw(key, _) if key.merge_rule() is not :append => :needs_list(key)
     else => none

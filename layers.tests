@@ -230,3 +230,23 @@ test "equal layers may list their keys in different orders" {
   b = Settings.of("file", [:unset(:paths), :set(:color, "red")])
   expect a == b and a.keys() == [:color, :paths] and b.keys() == [:paths, :color]
 }
+
+fn offering(name: Text) -> Settings {
+  Settings.of(name, [:fallback(:color, name), :fallback(:prefix, name)])
+}
+
+test "even an empty text stops a fallback, which isn't combined with it" {
+  expect merge(filled(""), offering("b"), (key, _, _) => fail Conflict { key }) == filled("")
+}
+
+test "a run fails by itself, even if a value beneath would stop its fallback" {
+  stack = [filled("a"), offering("b"), filled("a")]
+  expect merge_all(stack[1..], agree) fails Conflict { key: :prefix }
+  expect merge_all(stack, agree).contributors(:prefix) == ["a", "a"]
+}
+
+test "the values above a dropped fallback can still fail to combine" {
+  run = merge_all([offering(""), filled("b"), filled("c")], join_two)
+  expect merge(filled("a"), run, join_two) fails TooLong { text: "abc" }
+  expect merge_all([filled("a"), run, cleared("d")], join_two).value(:prefix) is none
+}

@@ -41,6 +41,7 @@ spec fn is_after<K: FieldKey, V: Equal + Owned + Copy, Name: Owned + Copy>(
       and identical(after.field.unset_by, some(name))
       and after.withdrawals.size == 0
     :withdraw(key, item) => key.merge_rule() is :append and is_withdrawn(name, item, before, after)
+    :fallback(key, _) => key.merge_rule() is not :append
   }
 }
 

@@ -231,10 +231,13 @@ test "merging a run ahead of time doesn't change whether a stack fails" {
 // Whether a field already has a value is decided by the last change to it.
 fn expected_mistake(before: [Change<Key, Text>], change: Change<Key, Text>) -> Mistake<Key>? {
   match change {
-    :set(:appended, _) => :needs_append(:appended)
-    :set(key, _) if key is :joined | :dashed => {
-      previous = before.last_where(other => other is :set(same, _) | :unset(same) and same == key)
-      if previous is some(:set(_, _)) { :set_twice(key) } else { none }
+    :set(:appended, _) | :fallback(:appended, _) => :needs_append(:appended)
+    :set(key, _) | :fallback(key, _) if key is :joined | :dashed => {
+      previous = before.last_where(other => {
+        other is :set(same, _) | :fallback(same, _) | :unset(same) and same == key
+      })
+
+      if previous is some(:set(_, _) | :fallback(_, _)) { :set_twice(key) } else { none }
     }
     :append(key, _) if key is not :appended => :needs_set(key)
     :withdraw(key, _) if key is not :appended => :needs_list(key)
