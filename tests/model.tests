@@ -18,11 +18,21 @@ fn combine(key: Key, earlier: Text, later: Text) -> Text {
   if key is :dashed { "{earlier}-{later}" } else { earlier + later }
 }
 
-// What one layer says about one field. `refill` is an unset and then a value.
-type Saying = nothing | give | unset | refill
+// What one layer says about one field. `refill` is an unset and then a value, `offer` is a
+// fallback, and `reoffer` is an unset and then a fallback.
+type Saying = nothing | give | unset | refill | offer | reoffer
 
 // A layer has a saying for each key, and its name is its position in the stack.
 type Plan = [Saying; 4]
+
+// A list can't have a fallback, so it's given its items instead.
+fn saying_for(plan: Plan, key: Key) -> Saying {
+  match plan[Int(key)] {
+    :offer if key is :appended => :give
+    :reoffer if key is :appended => :refill
+    saying => saying
+  }
+}
 
 fn value_from(name: Int) -> Text { "<{name}>" }
 
@@ -34,8 +44,9 @@ fn build(plans: [Plan]) -> List<Layer<Key, Text, Int>> {
   for name, plan in plans {
     var changes = List<Change<Key, Text>>()
     for key in Key.all {
-      saying = plan[Int(key)]
-      if saying is :unset | :refill { changes.push(:unset(key)) }
+      saying = saying_for(plan, key)
+      if saying is :unset | :refill | :reoffer { changes.push(:unset(key)) }
+      if saying is :offer | :reoffer { changes.push(:fallback(key, value_from(name))) }
       if saying is :give | :refill {
         changes.push(
           if key is :appended {
@@ -53,8 +64,21 @@ fn build(plans: [Plan]) -> List<Layer<Key, Text, Int>> {
   stack
 }
 
+// Restates a field's history with no fallbacks. Each is a set if there's no value beneath it, which
+// is when the last thing that was said, if anything was, is an unset.
+fn without_fallbacks(history: [Saying]) -> List<Saying> {
+  List.filled_by(history.size, name => {
+    previous = history[..name].last_where(saying => saying is not :nothing)
+    match history[name] {
+      :offer => if previous is none | some(:unset) { Saying.give } else { Saying.nothing }
+      :reoffer => Saying.refill
+      saying => saying
+    }
+  })
+}
+
 fn expected_field(plans: [Plan], key: Key) -> Field<Text, Int>? {
-  history = plans.map(plan => plan[Int(key)])
+  history = without_fallbacks(plans.map(plan => saying_for(plan, key)))
   if history.all(saying => saying is :nothing) { return none }
 
   var contributors = List<Int>()
@@ -278,4 +302,16 @@ test "a layer acts like a stack with one layer for each change" (offered: List<C
     expect layer.breakdown(key)
       == if field.value is some(value) { [Contribution { layer: 7, value }] } else { [] }
   }
+}
+
+test "a layer's own fallbacks act the same way over a value" {
+  key = each(Key.replaced, Key.joined)
+  changes = List.filled_by(4, at => {
+    each<Change<Key, Text>>(:set(key, value_from(at)), :fallback(key, value_from(at)), :unset(key))
+  })
+
+  if refusal_of(changes) is not none { return }
+  beneath = Layer<Key, Text, Int>.of(0, [:set(key, "beneath")])
+  stack = [beneath] + changes.map(change => Layer.of(7, [change]))
+  expect merge(beneath, Layer.of(7, changes), combine) == merge_all(stack, combine)
 }
