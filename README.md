@@ -1,5 +1,5 @@
 # layers
-Merges layers of partial values, such as defaults, a project file and flags, later over earlier. Each field is replaced, appended to or combined, any layer can unset it or withdraw items from its list, and the result says which layers it came from and what each gave. You bring the types for keys, values and layer names. Values need `==`, but no order or hash.
+Merges layers of partial values, such as defaults, a project file and flags, later over earlier. Each field is replaced, appended to or combined, any layer can unset it, offer it a fallback or withdraw items from its list, and the result says which layers it came from and what each gave. You bring the types for keys, values and layer names. Values need `==`, but no order or hash.
 
 Add it to a Stet project with `stet add DIR local/layers`, where DIR is this folder.
 
@@ -23,8 +23,13 @@ type Terms = Layer<Term, Int, Text>  // The types of its keys, values and layer 
 fn main() {
   standard = Terms.of("standard", [:set(:unit_price, 900), :append(:fees, [50, 7]), :set(:discount, 5)])
   regional = Terms.of("regional", [:set(:unit_price, 850), :append(:fees, [20])])
+  partner = Terms.of("partner", [:fallback(:unit_price, 700)])  // Unless a price is already agreed.
   customer = Terms.of("customer", [:withdraw(:fees, 50), :set(:discount, 10)])
-  terms = merge_all([standard, regional, customer], (_key, earlier, later) => earlier + later)
+  terms = merge_all([standard, regional, partner, customer], (_key, earlier, later) => earlier + later)
+
+  if terms.value(:unit_price) is some(price) {
+    Console.print("{price} each, from {terms.contributors(:unit_price).join(" and ")}")
+  }
 
   if terms.value(:discount) is some(discount) {
     Console.print("{discount} off, from {terms.contributors(:discount).join(" and ")}")
@@ -41,6 +46,7 @@ fn main() {
 ```
 This prints:
 ```
+850 each, from regional
 15 off, from standard and customer
 standard fees: [7]
 regional fees: [20]
@@ -59,12 +65,14 @@ Your key type gives each field its rule, so layers can't disagree about it. It h
 
 `:unset(key)` discards the value, the contributors and the withdrawals beneath it. A merged layer remembers the unset even after the field is refilled, so you can merge any run of adjacent layers ahead of time, and stack the result like any other layer.
 
+`:fallback(key, value)` sets a replaced or combined field only if it has no value beneath, from an earlier layer or an earlier change of the same layer. Later layers then treat it like any other set. If there's a value beneath, even 0 or an empty text, it does nothing and its layer isn't a contributor. A field that was unset has no value, so a fallback above the unset is used. A merged run remembers its fallback: stack the run over a value, and the fallback drops out while the run's other values stay.
+
 `:withdraw(key, item)` removes every equal item beneath it from a list, whether an earlier layer gave it or an earlier change of the same layer. The other items keep their order and their sources, and an equal item that's appended afterward stays. The item needn't be there. A layer that gave items and has none left is no longer a contributor, though one that gave only an empty list still is, and a list with no contributor has no value. A merged run carries its withdrawals, which go on removing and counting items when you stack it over other layers. Items match by `==`, so a NaN can't be withdrawn.
 
 ## Calls
 | Call | What it does |
 |-|-|
-| `Layer.of(name, changes)` | Builds a layer, applying its changes in order. It fails with a `Mistake` if a change doesn't suit its field's rule, or if a combined field is set twice with no unset between. |
+| `Layer.of(name, changes)` | Builds a layer, applying its changes in order. It fails with a `Mistake` if a change doesn't suit its field's rule, or if a combined field is set twice with no unset between. A fallback counts as a set, used or not. |
 | `Layer.empty()` | Returns the layer that says nothing. |
 | `merge(earlier, later, combine)` | Merges two layers. |
 | `merge_all(stack, combine)` | Merges a list of layers, earliest first. |
@@ -77,7 +85,7 @@ Your key type gives each field its rule, so layers can't disagree about it. It h
 | `withdrawals(key)` | Returns a `Withdrawal { item, layer, removed }` for each withdrawal since the last unset, in the order made. An item is counted by the first one that reached it, so `removed` is 0 for one that has gone stale. |
 | `keys()` | Lists the fields that were mentioned, including those with no value, in order of first mention. |
 
-`combine(key, earlier, later)` is only called for combined fields. It's up to you to keep it associative for each key, and to pass the same one to every merge. Adding floats isn't associative. If it fails, the merge fails with it. It's never given a value that a later layer in the same call unsets, so an unset can settle a conflict beneath it. But a run that you merge ahead of time can't know about the layers above it, and fails on its own conflicts.
+`combine(key, earlier, later)` is only called for combined fields. It's up to you to keep it associative for each key, and to pass the same one to every merge. Adding floats isn't associative. If it fails, the merge fails with it. It's never given a value that a later layer in the same call unsets, so an unset can settle a conflict beneath it. Nor is it given a fallback that does nothing. But a run that you merge ahead of time can't know about the layers above or beneath it, and fails on its own conflicts. When a run's fallback drops out, each of its other values takes another call.
 
 `merge_all` takes time in proportion to what the layers hold, plus a list's items and contributors for each withdrawal from it, plus your `combine` calls. Those only borrow their values, so one that joins texts or lists copies all that came before, each time. In a stack of many thousands of layers, use `:append` for those.
 

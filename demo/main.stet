@@ -1,11 +1,12 @@
-// A build tool stacks its defaults, a project's file and its flags, and says where each setting
-// came from, what each source gave and what was withdrawn.
+// A build tool stacks its defaults, a project's file, a plugin's suggestions and its flags, and
+// says where each setting came from, what each source gave and what was withdrawn.
 import layers { Field, FieldKey, Layer, Rule, Value, merge, merge_all }
 
 table Setting | rule: Rule {
   compiler    | :replace
   cache       | :replace
   log_file    | :replace
+  target      | :replace
   include     | :append
   warnings    | :append
   features    | :append
@@ -28,7 +29,7 @@ Datum is Shown {
   }
 }
 
-type Source = defaults | project | flags
+type Source = defaults | project | plugin | flags
 type Settings = Layer<Setting, Datum, Source>
 data NotANumber { setting: Setting }
 
@@ -69,6 +70,12 @@ fn main() {
     :set(:max_jobs, :number(4)),
   ])
 
+  // Only the log file is used, since a compiler has already been chosen.
+  plugin = Settings.of(:plugin, [
+    :fallback(:compiler, :word("gcc")),
+    :fallback(:log_file, :word("build.log")),
+  ])
+
   flags = Settings.of(:flags, [
     :unset(:cache),
     :unset(:warnings),
@@ -77,8 +84,8 @@ fn main() {
     :set(:max_jobs, :number(16)),
   ])
 
-  // The first two are the same for every run, so they can be merged ahead of time.
-  base = merge_all([defaults, project], lower_limit)
+  // The first three are the same for every run, so they can be merged ahead of time.
+  base = merge_all([defaults, project, plugin], lower_limit)
   settings = merge(base, flags, lower_limit)
 
   for setting in Setting.all {

@@ -8,7 +8,9 @@ test "each setting is explained" {
     "compiler: clang, from project",
     "  project gave clang",
     "cache: no value (unset by flags)",
-    "log_file: never mentioned",
+    "log_file: build.log, from plugin",
+    "  plugin gave build.log",
+    "target: never mentioned",
     "include: std vendor, from defaults, project",
     "  defaults gave std",
     "  project gave vendor",

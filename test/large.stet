@@ -1,5 +1,6 @@
 // Merges a very deep stack and a very wide one. If a merge copied the lists or the fields beneath
-// it, the deep one would take hours. Then withdraws many items from a long list.
+// it, the deep one would take hours. Then drops a fallback from beneath a deep run, and withdraws
+// many items from a long list.
 import layers { Change, FieldKey, Layer, Rule, merge, merge_all }
 
 const size = 1_000_000
@@ -41,6 +42,23 @@ fn merges_wide_stack() -> Bool {
   keys.all(key => merged.value(key) == 3 * key.number and merged.contributors(key) == [0, 1, 2])
 }
 
+// Every other layer offers a fallback. The first is used, until the run is stacked over a value.
+fn drops_fallback_from_deep_run() -> Bool {
+  total = Numbered { number: 0, rule: :combine }
+  run = merge_all(
+    List.filled_by(size, name => {
+      Numbers.of(name, [if name % 2 == 0 { :fallback(total, 5) } else { :set(total, 1) }])
+    }),
+    add,
+  )
+
+  merged = merge(Numbers.of(-1, [:set(total, 3)]), run, add)
+  setters = List.filled_by(size / 2, at => 2 * at + 1)
+  run.value(total) == 5 + size / 2
+    and merged.value(total) == 3 + size / 2
+    and merged.contributors(total) == [-1] + setters
+}
+
 const item_count = 100_000
 const withdrawal_count = 1_000
 
@@ -71,6 +89,7 @@ fn withdraws_from_long_list(items_per_layer: Int) -> Bool {
 fn main() {
   if not merges_deep_stack() { panic("the deep stack was merged wrongly") }
   if not merges_wide_stack() { panic("the wide stack was merged wrongly") }
+  if not drops_fallback_from_deep_run() { panic("dropping a fallback went wrong") }
   if not withdraws_from_long_list(item_count) { panic("withdrawing from one layer went wrong") }
   if not withdraws_from_long_list(1) { panic("withdrawing from many layers went wrong") }
 }
