@@ -3,7 +3,7 @@
 
 pub module
 
-part proofs/building, proofs/ledger, proofs/merge_all, proofs/withdrawing
+part proofs/building, proofs/folding, proofs/ledger, proofs/merge_all, proofs/withdrawing
 
 // What a later layer's value does to an earlier one's. Any field can be unset, whatever its rule.
 pub type Rule = replace | append | combine
@@ -96,6 +96,12 @@ pub fn Layer.of(name: Name, take changes: List<Change<K, V>>) -> Layer<K, V, Nam
   }
 
   claim if succeeds {
+    every key: K {
+      summary(result.ledger(key)).has_fallback == is_only_offered(old changes, key)
+    }
+  }
+
+  claim if succeeds {
     identical(result.keys(), first_mentions((old changes).map(key_of)))
   }
 
@@ -174,6 +180,7 @@ pub fn Layer.of(name: Name, take changes: List<Change<K, V>>) -> Layer<K, V, Nam
     is_record_of(old changes, name, key, fields.get(key)?.field)
       and has_values_given(old changes, key, fields.get(key)?.field)
       and identical(summary(fields.get(key)).withdrawals, withdrawals_made(old changes, name, key))
+      and summary(fields.get(key)).has_fallback == is_only_offered(old changes, key)
   } by {
     built_is_explained(old changes, name, key, fields.get(key))
   }
@@ -419,14 +426,55 @@ pub fn merge<K: FieldKey, V: Equal + Owned + Copy, Name: Owned + Copy, E>(
     )
   }
 
-  // It fails just when a pair of values can't be combined, and then with that failure.
+  // It fails just when values that it keeps can't be combined, and then with that failure.
   claim fails == any key: K {
-    failure_of(key, earlier.field(key), later.field(key), combine) is not none
+    failure_of(key, earlier.field(key), later.ledger(key), combine) is not none
   }
 
   claim if fails problem {
     any key: K {
-      identical(failure_of(key, earlier.field(key), later.field(key), combine), some(problem))
+      identical(failure_of(key, earlier.field(key), later.ledger(key), combine), some(problem))
+    }
+  }
+
+  merge_kept(earlier, later, _ => false, combine)
+}
+
+// Merges all but the fields that the caller is going to discard. Those only keep their place in the
+// order of the keys, so `combine` is never given their values.
+fn merge_kept<K: FieldKey, V: Equal + Owned + Copy, Name: Owned + Copy, E>(
+  take earlier: Layer<K, V, Name>,
+  later: Layer<K, V, Name>,
+  is_discarded: pure fn(K) -> Bool,
+  combine: pure fn(K, V, V) -> V fails E,
+) -> Layer<K, V, Name> fails E {
+  claim if succeeds {
+    every key: K {
+      is_discarded(key)
+        or is_merge_of(key, earlier.ledger(key), later.ledger(key), result.ledger(key), combine)
+    }
+  }
+
+  claim if succeeds {
+    identical(
+      result.keys(),
+      earlier.keys() + later.keys().filter(key => earlier.field(key) is none),
+    )
+  }
+
+  claim if succeeds {
+    every key: K {
+      is_discarded(key) or failure_of(key, earlier.field(key), later.ledger(key), combine) is none
+    }
+  }
+
+  claim if fails problem {
+    any key: K {
+      not is_discarded(key)
+        and identical(
+          failure_of(key, earlier.field(key), later.ledger(key), combine),
+          some(problem),
+        )
     }
   }
 
@@ -438,14 +486,21 @@ pub fn merge<K: FieldKey, V: Equal + Owned + Copy, Name: Owned + Copy, E>(
       if _rest.has(other) {
         identical(fields.get(other), (old earlier).ledger(other))
       } else {
-        is_merge_of(
-          other,
-          (old earlier).ledger(other),
-          later.ledger(other),
-          fields.get(other),
-          combine,
-        )
+        is_discarded(other)
+          or is_merge_of(
+            other,
+            (old earlier).ledger(other),
+            later.ledger(other),
+            fields.get(other),
+            combine,
+          )
       }
+    }
+
+    invariant every other: K {
+      _rest.has(other)
+        or is_discarded(other)
+        or failure_of(other, (old earlier).field(other), later.ledger(other), combine) is none
     }
 
     invariant every other, kept in fields { is_sound(other.merge_rule(), kept) }
@@ -460,7 +515,12 @@ pub fn merge<K: FieldKey, V: Equal + Owned + Copy, Name: Owned + Copy, E>(
       and identical(later.keys()[done], key)
     proof filter_one_more(later.keys(), done, other => (old earlier).field(other) is none)
 
-    merge_field(key, edit fields.get_or_insert(key, Ledger {}), ledger, combine)
+    if is_discarded(key) {
+      fields[key] = ledger
+    } else {
+      merge_field(key, edit fields.get_or_insert(key, Ledger {}), ledger, combine)
+      proof blank_is_unmentioned(key, before.get(key), ledger, fields[key], combine)
+    }
 
     // Taking the changed field apart from the others keeps the search short.
     prove every other: K {
@@ -471,7 +531,6 @@ pub fn merge<K: FieldKey, V: Equal + Owned + Copy, Name: Owned + Copy, E>(
       fields.keys(),
       if before.has(key) { before.keys() } else { before.keys() + [key] },
     )
-    proof blank_is_unmentioned(key, before.get(key), ledger, fields[key], combine)
     spec done += 1
   }
 
@@ -485,14 +544,14 @@ pub fn merge_all<K: FieldKey, V: Equal + Owned + Copy, Name: Owned + Copy, E>(
   combine: pure fn(K, V, V) -> V fails E,
 ) -> Layer<K, V, Name> fails E {
   // A field has the contributors, the breakdown and the items of the layers that nothing later
-  // hides, less what a later layer withdraws.
+  // hides, less what a later layer withdraws, and any fallback that has a value beneath it.
   claim if succeeds {
     every key: K {
       is_made_from(key, stack[first_visible(stack, key)..], result)
     }
   }
 
-  // Any other field has those layers' values, combined in order. A replaced field has at most one.
+  // Any other field has those values, combined in order. A replaced field has at most one.
   claim if succeeds {
     every key: K {
       has_value_from(key, stack[first_visible(stack, key)..], result, combine)
@@ -542,7 +601,7 @@ pub fn merge_all<K: FieldKey, V: Equal + Owned + Copy, Name: Owned + Copy, E>(
 
     prove every key: K {
       if not is_unset_in(above, key)
-          and failure_of(key, merged.field(key), layer.field(key), combine) is some(problem) {
+          and failure_of(key, merged.field(key), layer.ledger(key), combine) is some(problem) {
         stacked(key, stack, combine) fails cause
           and identical(cause, problem)
           and combined_value(key, stack[first_visible(stack, key)..], combine) fails same
@@ -554,11 +613,11 @@ pub fn merge_all<K: FieldKey, V: Equal + Owned + Copy, Name: Owned + Copy, E>(
     }
 
     spec below = merged
-    merged = merge(merged, layer, (key, earlier, later) => {
-      // A layer above will discard the result, so any value will do, and `combine` might fail.
-      if unset_at.get(key) is some(position) and position > at { return later }
-      combine(key, earlier, later)
-    })
+
+    // If a layer above will discard a combined value, any will do, and `combine` might fail.
+    merged = merge_kept(merged, layer, key => {
+      key.merge_rule() is :combine and unset_at.get(key) is some(position) and position > at
+    }, combine)
 
     prove every key: K {
       if not is_unset_in(above, key) { is_stack_of(key, stack[..at + 1], merged, combine) }
@@ -621,7 +680,7 @@ fn merge_field<K: FieldKey, V: Equal + Owned + Copy, Name: Owned + Copy, E>(
   claim if succeeds { is_sound(key.merge_rule(), earlier) }
   claim if succeeds { is_merge_of(key, old earlier, old later, earlier, combine) }
 
-  spec failure = failure_of(key, (old earlier).field, (old later).field, combine)
+  spec failure = failure_of(key, (old earlier).field, old later, combine)
   claim if failure is some(cause) { fails problem and identical(problem, cause) } else { succeeds }
 
   if later.field.unset_by is not none {
@@ -639,7 +698,8 @@ fn merge_field<K: FieldKey, V: Equal + Owned + Copy, Name: Owned + Copy, E>(
     // The later value includes the fallback, and `combine` can't be undone, so any values above the
     // fallback are combined afresh. Keeping their total ready would take calls of `combine` that an
     // ordinary set doesn't make, and those might fail.
-    for own in later.values[1..] { value = combine(key, value, own) }
+    proof fallback_is_dropped(key.merge_rule(), below, above)
+    combine_onto(key, edit value, later.values[1..], combine)
     earlier.field.contributors.extend(later.field.contributors[1..])
     earlier.values.extend(later.values[1..])
     return
@@ -665,6 +725,27 @@ fn merge_field<K: FieldKey, V: Equal + Owned + Copy, Name: Owned + Copy, E>(
   earlier.values.append(later.values)
 }
 
+fn combine_onto<K: FieldKey, V: Equal + Owned + Copy, E>(
+  key: K,
+  edit value: V,
+  values: [V],
+  combine: pure fn(K, V, V) -> V fails E,
+) fails E {
+  claim if folded(key, old value, values, combine) fails cause {
+    fails problem and identical(problem, cause)
+  } else {
+    succeeds and identical(value, folded(key, old value, values, combine))
+  }
+
+  for at, own in values {
+    invariant folded(key, old value, values[..at], combine) returns so_far
+      and identical(value, so_far)
+
+    proof folding_step(key, old value, values, at, combine)
+    value = combine(key, value, own)
+  }
+}
+
 // The claims above are written in terms of these definitions, which are never compiled.
 
 // A layer only has a ledger for a field that it gives a value, unsets or withdraws from.
@@ -679,13 +760,16 @@ spec fn is_sound<V: Equal + Owned + Copy, Name: Owned + Copy>(
 }
 
 // A field has the kind of value that its rule calls for, and has contributors just if it has a
-// value. Each has its part of that value, and only a list has withdrawals.
+// value. Each has its part of that value. Only a list has withdrawals, and only a single value with
+// no unset beneath it has a fallback.
 spec fn is_balanced<V: Equal + Owned + Copy, Name: Owned + Copy>(
   rule: Rule,
   ledger: Ledger<V, Name>,
 ) -> Bool {
   count = ledger.field.contributors.size
   (rule is :append or ledger.withdrawals.size == 0)
+    and (not ledger.has_fallback
+      or (rule is not :append and count > 0 and ledger.field.unset_by is none))
     and (count > 0) == (ledger.field.value is not none)
     and ledger.sizes.size == (if rule is :append { count } else { 0 })
     and ledger.values.size == (if rule is :append { 0 } else { count })
@@ -801,7 +885,7 @@ internal spec fn all_keys<K: FieldKey, V: Equal + Owned + Copy, Name: Owned + Co
   stack.flat_map(layer => layer.keys())
 }
 
-// Whether a field has been set or appended to since it was last unset.
+// Whether a field has been set, offered a fallback or appended to since it was last unset.
 spec fn is_given<K: FieldKey, V: Equal + Owned + Copy>(changes: [Change<K, V>], key: K) -> Bool {
   last = changes.last() else return false
   if key_of(last) == key and last is not :withdraw(_, _) {
@@ -828,6 +912,15 @@ spec fn is_filled<K: FieldKey, V: Equal + Owned + Copy>(changes: [Change<K, V>],
     and (values_given(changes, key).size > 0 or not is_given_items(changes, key))
 }
 
+// Whether a field is mentioned, and only ever by fallbacks.
+internal spec fn is_only_offered<K: FieldKey, V: Equal + Owned + Copy>(
+  changes: [Change<K, V>],
+  key: K,
+) -> Bool {
+  changes.any(change => key_of(change) == key)
+    and not changes.any(change => key_of(change) == key and change is not :fallback(_, _))
+}
+
 // The withdrawals since a field was last unset, each with the number of equal items that it met.
 spec fn withdrawals_made<K: FieldKey, V: Equal + Owned + Copy, Name: Owned + Copy>(
   changes: [Change<K, V>],
@@ -845,8 +938,8 @@ spec fn withdrawals_made<K: FieldKey, V: Equal + Owned + Copy, Name: Owned + Cop
   withdrawals_made(before, name, key)
 }
 
-// The value that a field was last set to, or the items that were appended since it was last unset
-// and haven't been withdrawn.
+// Since a field was last unset: the value that it was last set to, or else its first fallback, or
+// the items that were appended and haven't been withdrawn.
 spec fn values_given<K: FieldKey, V: Equal + Owned + Copy>(changes: [Change<K, V>], key: K) -> [V] {
   last = changes.last() else return []
   before = values_given(changes[..changes.size - 1], key)
@@ -925,8 +1018,15 @@ spec fn is_merge_of<K: FieldKey, V: Equal + Owned + Copy, Name: Owned + Copy, E>
   above = summary(later)
   after = summary(merged)
   if above.unset_by is not none { return identical(after, above) }
+  if above.has_fallback and below.value is some(first) {
+    rest = after_fallback(above.breakdown)
+    return folded(key, first, joined(rest), combine) returns value
+      and identical(after, Summary { ..below, value, breakdown: below.breakdown + rest })
+  }
+
+  has_fallback = above.has_fallback and below.unset_by is none
   if key.merge_rule() is :replace and above.value is not none {
-    return identical(after, Summary { ..above, unset_by: below.unset_by })
+    return identical(after, Summary { ..above, unset_by: below.unset_by, has_fallback })
   }
 
   left = withdrawn_from(below, above.withdrawals)
@@ -934,6 +1034,7 @@ spec fn is_merge_of<K: FieldKey, V: Equal + Owned + Copy, Name: Owned + Copy, E>
     and identical(after.breakdown, left.breakdown + above.breakdown)
     and identical(after.withdrawals, left.withdrawals)
     and identical(after.unset_by, below.unset_by)
+    and after.has_fallback == (below.has_fallback or has_fallback)
     and if below.value is some(first) and above.value is some(second) {
       combine(key, first, second) returns both and identical(after.value, some(both))
     } else {
@@ -941,26 +1042,48 @@ spec fn is_merge_of<K: FieldKey, V: Equal + Owned + Copy, Name: Owned + Copy, E>
     }
 }
 
+// A breakdown without its first entry, which is where a fallback is.
+internal spec fn after_fallback<V: Equal + Owned + Copy, Name: Owned + Copy>(
+  shares: [Share<V, Name>],
+) -> [Share<V, Name>] {
+  shares[min(1, shares.size)..]
+}
+
+// Combines some values onto a first one, in order.
+internal spec fn folded<K: FieldKey, V: Equal + Owned + Copy, E>(
+  key: K,
+  first: V,
+  values: [V],
+  combine: pure fn(K, V, V) -> V fails E,
+) -> V fails E {
+  last = values.last() else return first
+  combine(key, folded(key, first, values[..values.size - 1], combine), last)
+}
+
 // How `combine` fails on the values that a merge has to combine, or none if there aren't two or it
 // succeeds.
 spec fn failure_of<K: FieldKey, V: Equal + Owned + Copy, Name: Owned + Copy, E>(
   key: K,
   earlier: Field<V, Name>?,
-  later: Field<V, Name>?,
+  later: Ledger<V, Name>?,
   combine: pure fn(K, V, V) -> V fails E,
 ) -> E? {
-  if key.merge_rule() is :combine
-      and later?.unset_by is none
-      and earlier?.value is some(:single(first))
-      and later?.value is some(:single(second))
-      and combine(key, first, second) fails problem {
+  above = summary(later)
+  if key.merge_rule() is not :combine or above.unset_by is not none { return none }
+  some(:single(first)) = earlier?.value else return none
+  if above.has_fallback {
+    if folded(key, first, joined(after_fallback(above.breakdown)), combine) fails problem {
+      return problem
+    }
+  } else if above.value is some(second) and combine(key, first, second) fails problem {
     return problem
   }
 
   none
 }
 
-// The position of the last layer that unsets or replaces a field, or 0 if none does.
+// The position of the last layer that unsets or replaces a field, or 0 if none does. A fallback
+// replaces nothing.
 spec fn first_visible<K: FieldKey, V: Equal + Owned + Copy, Name: Owned + Copy>(
   stack: [Layer<K, V, Name>],
   key: K,
@@ -968,12 +1091,22 @@ spec fn first_visible<K: FieldKey, V: Equal + Owned + Copy, Name: Owned + Copy>(
   claim 0 <= result <= stack.size
 
   last = stack.last() else return 0
-  if last.field(key) is some(field)
-      and (field.unset_by is not none or key.merge_rule() is :replace) {
-    return stack.size - 1
-  }
+  if hides(last, key) { stack.size - 1 } else { first_visible(stack[..stack.size - 1], key) }
+}
 
-  first_visible(stack[..stack.size - 1], key)
+spec fn hides<K: FieldKey, V: Equal + Owned + Copy, Name: Owned + Copy>(
+  layer: Layer<K, V, Name>,
+  key: K,
+) -> Bool {
+  ledger = layer.ledger(key) else return false
+  ledger.field.unset_by is not none or (key.merge_rule() is :replace and not ledger.has_fallback)
+}
+
+spec fn gives_value<K: FieldKey, V: Equal + Owned + Copy, Name: Owned + Copy>(
+  key: K,
+  visible: [Layer<K, V, Name>],
+) -> Bool {
+  visible.any(layer => layer.field(key)?.value is some(:single(_)))
 }
 
 // What each of some layers has left of its items, after the withdrawals of the layers above it.
@@ -989,7 +1122,7 @@ spec fn surviving_items<K: FieldKey, V: Equal + Owned + Copy, Name: Owned + Copy
     + items_left(own.items, withdrawn)
 }
 
-// The same for their breakdowns.
+// The same for their breakdowns, which also lose any fallback that has a value beneath it.
 spec fn surviving_shares<K: FieldKey, V: Equal + Owned + Copy, Name: Owned + Copy>(
   key: K,
   visible: [Layer<K, V, Name>],
@@ -997,8 +1130,10 @@ spec fn surviving_shares<K: FieldKey, V: Equal + Owned + Copy, Name: Owned + Cop
 ) -> [Share<V, Name>] {
   last = visible.last() else return []
   own = summary(last.ledger(key))
-  surviving_shares(key, visible[..visible.size - 1], items_in(own.withdrawals) + withdrawn)
-    + shares_left(own.breakdown, withdrawn)
+  beneath = visible[..visible.size - 1]
+  is_stopped = own.has_fallback and gives_value(key, beneath)
+  surviving_shares(key, beneath, items_in(own.withdrawals) + withdrawn)
+    + shares_left(if is_stopped { after_fallback(own.breakdown) } else { own.breakdown }, withdrawn)
 }
 
 // A field's contributors, its breakdown and its items if it's a list, are what the visible layers
@@ -1016,6 +1151,7 @@ spec fn is_made_from<K: FieldKey, V: Equal + Owned + Copy, Name: Owned + Copy>(
 }
 
 // The values that some layers give a field, combined from first to last, or none if they give none.
+// A fallback is left out unless it comes first.
 spec fn combined_value<K: FieldKey, V: Equal + Owned + Copy, Name: Owned + Copy, E>(
   key: K,
   visible: [Layer<K, V, Name>],
@@ -1024,7 +1160,13 @@ spec fn combined_value<K: FieldKey, V: Equal + Owned + Copy, Name: Owned + Copy,
   last = visible.last() else return none
   before = combined_value(key, visible[..visible.size - 1], combine)
   some(:single(later)) = last.field(key)?.value else return before
-  if before is some(earlier) { combine(key, earlier, later) } else { later }
+  earlier = before else return later
+  own = summary(last.ledger(key))
+  if own.has_fallback {
+    folded(key, earlier, joined(after_fallback(own.breakdown)), combine)
+  } else {
+    combine(key, earlier, later)
+  }
 }
 
 spec fn has_value_from<K: FieldKey, V: Equal + Owned + Copy, Name: Owned + Copy, E>(
@@ -1063,7 +1205,7 @@ spec fn remembers<K: FieldKey, V: Equal + Owned + Copy, Name: Owned + Copy>(
     and identical(merged.unset_by(key), last_unset(stack, key))
 }
 
-// All that `field`, `breakdown` and `withdrawals` read.
+// All that `field`, `breakdown`, `withdrawals` and a later merge read.
 internal spec fn Layer.ledger(self, key: K) -> Ledger<V, Name>? { @fields.get(key) }
 
 // A withdrawal in a form that proofs can build, with no limit on its count.
@@ -1102,6 +1244,7 @@ internal spec data Summary<V, Name> {
   breakdown: [Share<V, Name>] = [],
   withdrawals: [Tally<V, Name>] = [],
   unset_by: Name? = none,
+  has_fallback: Bool = false,
 }
 
 internal spec fn summary<V: Equal + Owned + Copy, Name: Owned + Copy>(
@@ -1114,6 +1257,7 @@ internal spec fn summary<V: Equal + Owned + Copy, Name: Owned + Copy>(
     breakdown: shares_in(ledger),
     withdrawals: ledger.withdrawals.map(tally_of),
     unset_by: ledger.field.unset_by,
+    has_fallback: ledger.has_fallback,
   }
 }
 
@@ -1138,8 +1282,15 @@ internal spec fn overlaid<K: FieldKey, V: Equal + Owned + Copy, Name: Owned + Co
   combine: pure fn(K, V, V) -> V fails E,
 ) -> Summary<V, Name> fails E {
   if above.unset_by is not none { return above }
+  if above.has_fallback and below.value is some(first) {
+    rest = after_fallback(above.breakdown)
+    value = folded(key, first, joined(rest), combine)
+    return Summary { ..below, value, breakdown: below.breakdown + rest }
+  }
+
+  has_fallback = above.has_fallback and below.unset_by is none
   if key.merge_rule() is :replace and above.value is not none {
-    return Summary { ..above, unset_by: below.unset_by }
+    return Summary { ..above, unset_by: below.unset_by, has_fallback }
   }
 
   left = withdrawn_from(below, above.withdrawals)
@@ -1153,6 +1304,7 @@ internal spec fn overlaid<K: FieldKey, V: Equal + Owned + Copy, Name: Owned + Co
     breakdown: left.breakdown + above.breakdown,
     withdrawals: left.withdrawals,
     unset_by: below.unset_by,
+    has_fallback: below.has_fallback or has_fallback,
   }
 }
 

@@ -5,7 +5,8 @@ import ./layers {
   first_mentions, items_in, items_left, joined, one_is_withdrawn, own_values_add_up, Share, Tally,
   items_left_join, items_left_twice, merge, merge_all, no_withdrawals, nothing_is_counted, overlaid,
   recounted, recounted_in_two_goes, recounted_in_two_parts, share_of, shares_left_join,
-  shares_left_twice, stacked, summary, summary_says_all, withdrawn_from,
+  shares_left_twice, stacked, summary, summary_says_all, withdrawn_from, after_fallback, folded,
+  is_well_formed, summary_is_well_formed,
 }
 
 part proofs/itemizing, proofs/stacks
@@ -34,6 +35,8 @@ pub proof fn merging_is_associative<K: FieldKey, V: Equal + Owned + Copy, Name: 
     identical(combine(key, combine(key, x, y), z), combine(key, x, combine(key, y, z)))
   }
 
+  require can_regroup(key, [b, c], combine)
+
   claim if merge(a, b, combine) returns ab
       and merge(b, c, combine) returns bc
       and merge(ab, c, combine) returns left
@@ -49,6 +52,9 @@ pub proof fn merging_is_associative<K: FieldKey, V: Equal + Owned + Copy, Name: 
     merge_overlays(key, b, c, combine)
     merge_overlays(key, ab, c, combine)
     merge_overlays(key, a, bc, combine)
+    summary_is_well_formed(key, a)
+    summary_is_well_formed(key, b)
+    summary_is_well_formed(key, c)
     overlaying_is_associative(
       key,
       summary(a.ledger(key)),
@@ -70,7 +76,9 @@ pub proof fn any_run_can_be_merged_first<K: FieldKey, V: Equal + Owned + Copy, N
   total: pure fn(K, V, V) -> V,
 ) {
   require 0 <= start <= end <= stack.size < Size.max_items()
-  require is_associative(key, total), agrees_with(key, combine, total)
+  require is_associative(key, total),
+    agrees_with(key, combine, total),
+    can_regroup(key, stack, total)
 
   claim if merge_all(stack, combine) returns whole
       and merge_all(stack[start..end], combine) returns run
@@ -152,7 +160,9 @@ pub proof fn parts_can_be_merged<K: FieldKey, V: Equal + Owned + Copy, Name: Own
   total: pure fn(K, V, V) -> V,
 ) {
   require 0 <= cut <= stack.size
-  require is_associative(key, total), agrees_with(key, combine, total)
+  require is_associative(key, total),
+    agrees_with(key, combine, total),
+    can_regroup(key, stack, total)
 
   claim if merge_all(stack, combine) returns whole
       and merge_all(stack[..cut], combine) returns lower
@@ -171,6 +181,7 @@ pub proof fn parts_can_be_merged<K: FieldKey, V: Equal + Owned + Copy, Name: Own
     stack_splits(key, stack[..cut], stack[cut..], total)
     prove identical(stack[..cut] + stack[cut..], stack)
     merge_overlays(key, lower, upper, combine)
+    overlay_agrees(key, summary(lower.ledger(key)), summary(upper.ledger(key)), combine, total)
     summary_says_all(key, joined, whole)
   }
 }
@@ -298,6 +309,7 @@ pub proof fn each_item_is_kept_or_counted<K: FieldKey, V: Equal + Owned + Copy, 
 
   if merge(earlier, later, combine) returns merged {
     merge_overlays(key, earlier, later, combine)
+    summary_is_well_formed(key, later)
     counts_match_losses(summary(earlier.ledger(key)).items, summary(later.ledger(key)).withdrawals)
     counts_are_summarized(key, earlier)
     counts_are_summarized(key, later)
@@ -334,6 +346,7 @@ pub proof fn merged_values_add_up<K: FieldKey, V: Equal + Owned + Copy, Name: Ow
 
   merge_overlays(key, earlier, later, combine)
   own_values_add_up(key, later)
+  overlay_agrees(key, summary(earlier.ledger(key)), summary(later.ledger(key)), combine, total)
   overlay_adds_up(key, summary(earlier.ledger(key)), summary(later.ledger(key)), total)
 }
 
@@ -428,6 +441,19 @@ spec fn adds_up<K: FieldKey, V: Equal + Owned + Copy, Name: Owned + Copy>(
   total: pure fn(K, V, V) -> V,
 ) -> Bool {
   identical(field.value, total_of(key, joined(field.breakdown), total))
+}
+
+// Dropping a fallback combines the entries above it afresh, so a combined field that has one can
+// only be regrouped if its layers add up. The laws above show that they do, if `combine` is the
+// same in every merge.
+spec fn can_regroup<K: FieldKey, V: Equal + Owned + Copy, Name: Owned + Copy>(
+  key: K,
+  stack: [Layer<K, V, Name>],
+  total: pure fn(K, V, V) -> V,
+) -> Bool {
+  key.merge_rule() is not :combine
+    or (every layer in stack { not summary(layer.ledger(key)).has_fallback })
+    or (every layer in stack { adds_up(key, summary(layer.ledger(key)), total) })
 }
 
 spec fn total_of<K: FieldKey, V: Equal + Owned + Copy>(

@@ -15,6 +15,8 @@ spec fn is_built<K: FieldKey, V: Equal + Owned + Copy, Name: Owned + Copy>(
     and is_given_items(changes, key)
       == (key.merge_rule() is :append and found is some(ledger) and has_had_items(ledger))
     and (is_given(changes, key) or not is_given_items(changes, key))
+    and summary(found).has_fallback == is_only_offered(changes, key)
+    and (found is none or is_sound(key.merge_rule(), found else Ledger {}))
 }
 
 spec fn has_had_items<V: Equal + Owned + Copy, Name: Owned + Copy>(
@@ -30,19 +32,34 @@ spec fn is_after<K: FieldKey, V: Equal + Owned + Copy, Name: Owned + Copy>(
   before: Ledger<V, Name>,
   after: Ledger<V, Name>,
 ) -> Bool {
-  match change {
+  is_sound(key_of(change).merge_rule(), after) and match change {
     :set(key, value) => key.merge_rule() is not :append
-      and identical(after.field.value, some(:single(value)))
-      and identical(after.field.contributors, [name])
-      and identical(after.field.unset_by, before.field.unset_by)
-      and identical(after.withdrawals, before.withdrawals)
+      and is_set(name, value, before, after)
+      and not after.has_fallback
     :append(key, items) => key.merge_rule() is :append and is_appended(name, items, before, after)
     :unset(_) => after.field.value is none
       and identical(after.field.unset_by, some(name))
       and after.withdrawals.size == 0
     :withdraw(key, item) => key.merge_rule() is :append and is_withdrawn(name, item, before, after)
-    :fallback(key, _) => key.merge_rule() is not :append
+    :fallback(key, value) => key.merge_rule() is not :append
+      and if before.field.value is none {
+        is_set(name, value, before, after) and after.has_fallback == (before.field.unset_by is none)
+      } else {
+        identical(after, before)
+      }
   }
+}
+
+spec fn is_set<V: Equal + Owned + Copy, Name: Owned + Copy>(
+  name: Name,
+  value: V,
+  before: Ledger<V, Name>,
+  after: Ledger<V, Name>,
+) -> Bool {
+  identical(after.field.value, some(:single(value)))
+    and identical(after.field.contributors, [name])
+    and identical(after.field.unset_by, before.field.unset_by)
+    and identical(after.withdrawals, before.withdrawals)
 }
 
 spec fn is_appended<V: Equal + Owned + Copy, Name: Owned + Copy>(
@@ -94,6 +111,7 @@ proof fn built_is_explained<K: FieldKey, V: Equal + Owned + Copy, Name: Owned + 
   require is_built(changes, name, key, found)
   claim is_record_of(changes, name, key, found?.field), has_values_given(changes, key, found?.field)
   claim identical(summary(found).withdrawals, withdrawals_made(changes, name, key))
+  claim summary(found).has_fallback == is_only_offered(changes, key)
   claim key.merge_rule() is :append or (found?.field.value is not none) == is_given(changes, key)
 }
 
@@ -124,6 +142,7 @@ proof fn building_step<K: FieldKey, V: Equal + Owned + Copy, Name: Owned + Copy>
     == (key.merge_rule() is :append and after is some(ledger) and has_had_items(ledger))
   prove is_given(done, key) or not is_given_items(done, key)
   prove (after?.field.value is not none) == is_filled(done, key)
+  prove summary(after).has_fallback == is_only_offered(done, key)
 }
 
 // A list with at most one contributor keeps it, unless a withdrawal takes its last item.

@@ -117,6 +117,11 @@ proof fn overlay_adds_up<K: FieldKey, V: Equal + Owned + Copy, Name: Owned + Cop
 
   no_withdrawals(below)
   totals_join(key, joined(below.breakdown), joined(above.breakdown), total)
+  if above.has_fallback and below.value is some(first) {
+    rest = joined(after_fallback(above.breakdown))
+    totals_join(key, joined(below.breakdown), rest, total)
+    fold_is_total(key, first, rest, total)
+  }
 }
 
 proof fn stack_adds_up<K: FieldKey, V: Equal + Owned + Copy, Name: Owned + Copy>(

@@ -214,6 +214,28 @@ proof fn summary_is_faithful<K: FieldKey, V: Equal + Owned + Copy, Name: Owned +
   }
 }
 
+// What a ledger's balance says of its summary.
+internal spec fn is_well_formed<K: FieldKey, V: Equal + Owned + Copy, Name: Owned + Copy>(
+  key: K,
+  field: Summary<V, Name>,
+) -> Bool {
+  if key.merge_rule() is :append { return field.value is none and not field.has_fallback }
+  field.items.size == 0
+    and field.withdrawals.size == 0
+    and (field.breakdown.size > 0) == (field.value is not none)
+    and (key.merge_rule() is :combine or field.breakdown.size <= 1)
+    and (not field.has_fallback or (field.value is not none and field.unset_by is none))
+}
+
+internal proof fn summary_is_well_formed<K: FieldKey, V: Equal + Owned + Copy, Name: Owned + Copy>(
+  key: K,
+  layer: Layer<K, V, Name>,
+) {
+  claim is_well_formed(key, summary(layer.ledger(key)))
+
+  if layer.ledger(key) is some(ledger) { ledger_is_paired(key.merge_rule(), ledger) }
+}
+
 spec fn is_mentioned<V: Equal + Owned + Copy, Name: Owned + Copy>(field: Summary<V, Name>) -> Bool {
   field.breakdown.size > 0 or field.withdrawals.size > 0 or field.unset_by is not none
 }

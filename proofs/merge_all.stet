@@ -47,7 +47,7 @@ proof fn failure_step<K: FieldKey, V: Equal + Owned + Copy, Name: Owned + Copy, 
 ) {
   require 0 <= at < stack.size, not is_unset_in(stack[at + 1..], key)
   require stack[at].unset_by(key) is not none or is_stack_of(key, stack[..at], below, combine)
-  claim if failure_of(key, below.field(key), stack[at].field(key), combine) is some(problem) {
+  claim if failure_of(key, below.field(key), stack[at].ledger(key), combine) is some(problem) {
     stacked(key, stack, combine) fails cause and identical(cause, problem)
   }
 
@@ -115,8 +115,7 @@ proof fn stacked_lists<K: FieldKey, V: Equal + Owned + Copy, Name: Owned + Copy,
   if stack.last() is some(last) {
     rest = stack[..stack.size - 1]
     own = summary(last.ledger(key))
-    if last.field(key) is some(field)
-        and (field.unset_by is not none or key.merge_rule() is :replace) {
+    if hides(last, key) {
       prove own.unset_by is not none or own.value is not none
     } else if stacked(key, rest, combine) returns below {
       stacked_lists(key, rest, items_in(own.withdrawals) + withdrawn, combine)
@@ -125,7 +124,28 @@ proof fn stacked_lists<K: FieldKey, V: Equal + Owned + Copy, Name: Owned + Copy,
       items_left_join(left.items, own.items, withdrawn)
       shares_left_twice(below.breakdown, items_in(own.withdrawals), withdrawn)
       shares_left_join(left.breakdown, own.breakdown, withdrawn)
+      stacked_has_value(key, rest, combine)
+      summary_is_well_formed(key, last)
+      shares_left_join(below.breakdown, after_fallback(own.breakdown), withdrawn)
+      no_withdrawals(below)
     }
+  }
+}
+
+proof fn stacked_has_value<K: FieldKey, V: Equal + Owned + Copy, Name: Owned + Copy, E>(
+  key: K,
+  stack: [Layer<K, V, Name>],
+  combine: pure fn(K, V, V) -> V fails E,
+) {
+  claim if stacked(key, stack, combine) returns field {
+    (field.value is not none) == gives_value(key, stack[first_visible(stack, key)..])
+      and is_well_formed(key, field)
+  }
+
+  if stack.last() is some(last) {
+    stacked_has_value(key, stack[..stack.size - 1], combine)
+    summary_is_well_formed(key, last)
+    if stacked(key, stack[..stack.size - 1], combine) returns below { no_withdrawals(below) }
   }
 }
 
@@ -144,7 +164,10 @@ proof fn stacked_value<K: FieldKey, V: Equal + Owned + Copy, Name: Owned + Copy,
       and identical(cause, problem)
   }
 
-  if stack.size > 0 { stacked_value(key, stack[..stack.size - 1], combine) }
+  if stack.last() is some(last) {
+    stacked_value(key, stack[..stack.size - 1], combine)
+    summary_is_well_formed(key, last)
+  }
 }
 
 proof fn stacked_history<K: FieldKey, V: Equal + Owned + Copy, Name: Owned + Copy, E>(
@@ -160,6 +183,8 @@ proof fn stacked_history<K: FieldKey, V: Equal + Owned + Copy, Name: Owned + Cop
   if stack.last() is some(last) {
     stacked_history(key, stack[..stack.size - 1], combine)
     summary_is_faithful(key, last)
+    summary_is_well_formed(key, last)
+    stacked_has_value(key, stack[..stack.size - 1], combine)
     if stacked(key, stack[..stack.size - 1], combine) returns below { no_withdrawals(below) }
   }
 }
