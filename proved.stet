@@ -5,11 +5,11 @@ import ./layers {
   first_mentions, items_in, items_left, joined, one_is_withdrawn, own_values_add_up, Share, Tally,
   items_left_join, items_left_twice, merge, merge_all, no_withdrawals, nothing_is_counted, overlaid,
   recounted, recounted_in_two_goes, recounted_in_two_parts, share_of, shares_left_join,
-  shares_left_twice, stacked, summary, summary_says_all, withdrawn_from, after_fallback, folded,
-  is_well_formed, summary_is_well_formed,
+  shares_left_twice, stacked, summary, summary_says_all, withdrawn_from, after_fallback,
+  is_only_offered, offer_is_given, folded, is_well_formed, summary_is_well_formed,
 }
 
-part proofs/itemizing, proofs/stacks
+part proofs/fallbacks, proofs/itemizing, proofs/stacks
 
 // The laws compare ledgers, and no reader can tell two identical ones apart.
 pub proof fn a_ledger_decides_every_answer<K: FieldKey, V: Equal + Owned + Copy, Name: Owned + Copy>(
@@ -314,6 +314,81 @@ pub proof fn each_item_is_kept_or_counted<K: FieldKey, V: Equal + Owned + Copy, 
     counts_are_summarized(key, earlier)
     counts_are_summarized(key, later)
     counts_are_summarized(key, merged)
+  }
+}
+
+// If a layer only offers fallbacks for a field that has a value beneath it, the stack's field is
+// what it would be without that layer, in its value, its contributors and all else.
+pub proof fn fallbacks_never_change_a_value<K: FieldKey, V: Equal + Owned + Copy, Name: Owned + Copy, E>(
+  beneath: [Layer<K, V, Name>],
+  name: Name,
+  changes: List<Change<K, V>>,
+  above: [Layer<K, V, Name>],
+  key: K,
+  combine: pure fn(K, V, V) -> V fails E,
+) {
+  require beneath.size + above.size < Size.max_items(), is_only_offered(changes, key)
+
+  claim if Layer.of(name, changes) returns offering
+      and merge_all(beneath, combine) returns lower
+      and lower.field(key)?.value is some(:single(_))
+      and merge_all(beneath + [offering] + above, combine) returns whole
+      and merge_all(beneath + above, combine) returns without {
+    identical(whole.ledger(key), without.ledger(key))
+  }
+
+  if Layer.of(name, changes) returns offering
+      and merge_all(beneath, combine) returns lower
+      and lower.field(key)?.value is some(:single(_))
+      and merge_all(beneath + [offering] + above, combine) returns whole
+      and merge_all(beneath + above, combine) returns without {
+    summary_is_well_formed(key, offering)
+    prove summary(offering.ledger(key)).has_fallback and offering.contributors(key).size == 1
+    stopped_fallback_is_ignored(key, beneath, offering, above, combine)
+    summary_says_all(key, whole, without)
+  }
+}
+
+// Nor does a fallback change a value that its own layer gave, or let a value beneath stop that one.
+pub proof fn fallbacks_never_change_their_own_layer<K: FieldKey, V: Equal + Owned + Copy, Name: Owned + Copy>(
+  name: Name,
+  changes: List<Change<K, V>>,
+  key: K,
+  offer: V,
+) {
+  require changes.size < Size.max_items()
+
+  claim if Layer.of(name, changes) returns before
+      and before.field(key)?.value is not none
+      and Layer.of(name, changes + [:fallback(key, offer)]) returns after {
+    identical(after.ledger(key), before.ledger(key))
+  }
+}
+
+// A stack's field has a value if a layer offers it a fallback, and nothing unsets it afterward.
+pub proof fn offered_fields_have_values<K: FieldKey, V: Equal + Owned + Copy, Name: Owned + Copy, E>(
+  beneath: [Layer<K, V, Name>],
+  name: Name,
+  changes: List<Change<K, V>>,
+  at: Int,
+  above: [Layer<K, V, Name>],
+  key: K,
+  combine: pure fn(K, V, V) -> V fails E,
+) {
+  require beneath.size + above.size < Size.max_items()
+  require 0 <= at < changes.size, changes[at] is :fallback(offered, _) and offered == key
+  require every change in changes[at..] { not (change is :unset(cleared) and cleared == key) }
+  require every layer in above { layer.unset_by(key) is none }
+
+  claim if Layer.of(name, changes) returns offering
+      and merge_all(beneath + [offering] + above, combine) returns whole {
+    whole.value(key) is not none
+  }
+
+  offer_is_given(changes, at, key)
+  if Layer.of(name, changes) returns offering {
+    prove offering.value(key) is not none
+    value_stays(key, beneath, offering, above, combine)
   }
 }
 

@@ -145,6 +145,21 @@ proof fn building_step<K: FieldKey, V: Equal + Owned + Copy, Name: Owned + Copy>
   prove summary(after).has_fallback == is_only_offered(done, key)
 }
 
+internal proof fn offer_is_given<K: FieldKey, V: Equal + Owned + Copy>(
+  changes: [Change<K, V>],
+  at: Int,
+  key: K,
+) {
+  require 0 <= at < changes.size, changes[at] is :fallback(offered, _) and offered == key
+  require every change in changes[at..] { not (change is :unset(cleared) and cleared == key) }
+  claim is_given(changes, key)
+  claim if first_mistake(changes) is none {
+    key.merge_rule() is not :append and is_filled(changes, key)
+  }
+
+  if at < changes.size - 1 { offer_is_given(changes[..changes.size - 1], at, key) }
+}
+
 // A list with at most one contributor keeps it, unless a withdrawal takes its last item.
 proof fn lone_share_is_left<V: Equal + Owned + Copy, Name: Owned + Copy>(
   ledger: Ledger<V, Name>,
