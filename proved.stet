@@ -487,6 +487,28 @@ pub fn stacking_always_ends<K: FieldKey, V: Equal + Owned + Copy, Name: Owned + 
   merge_all(stack, combine)
 }
 
+// Where nothing is withdrawn, there's no exception.
+pub fn merging_without_withdrawals_never_panics<K: FieldKey, V: Equal + Owned + Copy, Name: Owned + Copy, E>(
+  take earlier: Layer<K, V, Name>,
+  later: Layer<K, V, Name>,
+  combine: pure fn(K, V, V) -> V fails E,
+) -> Layer<K, V, Name> fails E {
+  proved require withdraws_nothing(later)
+  claim never panics
+
+  merge(earlier, later, combine)
+}
+
+pub fn stacking_without_withdrawals_never_panics<K: FieldKey, V: Equal + Owned + Copy, Name: Owned + Copy, E>(
+  stack: [Layer<K, V, Name>],
+  combine: pure fn(K, V, V) -> V fails E,
+) -> Layer<K, V, Name> fails E {
+  proved require every layer in stack { withdraws_nothing(layer) }
+  claim never panics
+
+  merge_all(stack, combine)
+}
+
 // The prover's stand-in for any type takes equal values to be identical, which floats needn't be.
 // These calls have the claims of building, merging and itemizing proved for floats too.
 pub fn floats_are_covered<K: FieldKey, E>(
@@ -496,6 +518,15 @@ pub fn floats_are_covered<K: FieldKey, E>(
   combine: pure fn(K, F64, F64) -> F64 fails E,
 ) -> List<Contribution<F64, Int>> {
   merge(merge_all(stack, combine), Layer.of(0, changes), combine).breakdown(key)
+}
+
+// The proofs that nothing panics need this in terms of ledgers. The claim says what a user sees.
+spec fn withdraws_nothing<K: FieldKey, V: Equal + Owned + Copy, Name: Owned + Copy>(
+  layer: Layer<K, V, Name>,
+) -> Bool {
+  claim result == every key: K { layer.withdrawals(key).is_empty() }
+
+  every key: K { (layer.ledger(key)?.withdrawals else []).size == 0 }
 }
 
 spec fn holds<V: Equal + Owned + Copy>(items: [V], item: V) -> Bool {
