@@ -3,7 +3,7 @@
 
 pub module
 
-part proofs/building, proofs/folding, proofs/ledger, proofs/merge_all, proofs/withdrawing
+part proofs/building, proofs/ledger, proofs/merge_all, proofs/withdrawing
 
 // What a later layer's value does to an earlier one's. Any field can be unset, whatever its rule.
 pub type Rule = replace | append | combine
@@ -741,7 +741,6 @@ fn combine_onto<K: FieldKey, V: Equal + Owned + Copy, E>(
     invariant folded(key, old value, values[..at], combine) returns so_far
       and identical(value, so_far)
 
-    proof folding_step(key, old value, values, at, combine)
     value = combine(key, value, own)
   }
 }

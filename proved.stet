@@ -2,11 +2,11 @@
 // users can't import it.
 import ./layers {
   Change, Contribution, FieldKey, Layer, Summary, Withdrawal, all_keys, count_overflowed,
-  first_mentions, items_in, items_left, joined, one_is_withdrawn, own_values_add_up, Share, Tally,
-  items_left_join, items_left_twice, merge, merge_all, no_withdrawals, nothing_is_counted, overlaid,
-  recounted, recounted_in_two_goes, recounted_in_two_parts, share_of, shares_left_join,
-  shares_left_twice, stacked, summary, summary_says_all, withdrawn_from, after_fallback,
-  is_only_offered, offer_is_given, folded, is_well_formed, summary_is_well_formed,
+  first_mentions, items_in, items_left, joined, one_is_withdrawn, Share, Tally, items_left_join,
+  items_left_twice, merge, merge_all, no_withdrawals, nothing_is_counted, overlaid, recounted,
+  recounted_in_two_goes, recounted_in_two_parts, share_of, shares_left_join, shares_left_twice,
+  stacked, summary, summary_says_all, withdrawn_from, after_fallback, is_only_offered,
+  offer_is_given, folded, is_well_formed, summary_is_well_formed,
 }
 
 part proofs/fallbacks, proofs/itemizing, proofs/stacks
@@ -53,8 +53,6 @@ pub proof fn merging_is_associative<K: FieldKey, V: Equal + Owned + Copy, Name: 
     merge_overlays(key, ab, c, combine)
     merge_overlays(key, a, bc, combine)
     summary_is_well_formed(key, a)
-    summary_is_well_formed(key, b)
-    summary_is_well_formed(key, c)
     overlaying_is_associative(
       key,
       summary(a.ledger(key)),
@@ -420,7 +418,6 @@ pub proof fn merged_values_add_up<K: FieldKey, V: Equal + Owned + Copy, Name: Ow
   }
 
   merge_overlays(key, earlier, later, combine)
-  own_values_add_up(key, later)
   overlay_agrees(key, summary(earlier.ledger(key)), summary(later.ledger(key)), combine, total)
   overlay_adds_up(key, summary(earlier.ledger(key)), summary(later.ledger(key)), total)
 }

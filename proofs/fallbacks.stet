@@ -45,9 +45,5 @@ proof fn value_stays<K: FieldKey, V: Equal + Owned + Copy, Name: Owned + Copy, E
   if above.size > 0 {
     rest = above[..above.size - 1]
     value_stays(key, beneath, giving, rest, combine)
-    prove identical(
-      (beneath + [giving] + above)[..beneath.size + above.size],
-      beneath + [giving] + rest,
-    )
   }
 }

@@ -199,6 +199,27 @@ proof fn ledgers_join<V: Equal + Owned + Copy, Name: Owned + Copy>(
   }
 }
 
+// Leaving out the first of what a ledger stores leaves out the first entry of its breakdown.
+proof fn fallback_is_dropped<V: Equal + Owned + Copy, Name: Owned + Copy>(
+  rule: Rule,
+  below: Ledger<V, Name>,
+  above: Ledger<V, Name>,
+) {
+  require is_balanced(rule, below), is_balanced(rule, above), above.has_fallback
+
+  spec names = above.field.contributors[1..]
+  spec values = above.values[1..]
+  spec rest = after_fallback(shares_in(above))
+  claim identical(joined(rest), values)
+  claim identical(
+    paired(below.field.contributors + names, below.values + values),
+    shares_in(below) + rest,
+  )
+
+  pairs_join(above.field.contributors[..1], above.values[..1], names, values)
+  pairing_loses_nothing(names, values)
+}
+
 // A summary names the contributors, and is the default only for a field that isn't mentioned.
 proof fn summary_is_faithful<K: FieldKey, V: Equal + Owned + Copy, Name: Owned + Copy>(
   key: K,
@@ -232,8 +253,6 @@ internal proof fn summary_is_well_formed<K: FieldKey, V: Equal + Owned + Copy, N
   layer: Layer<K, V, Name>,
 ) {
   claim is_well_formed(key, summary(layer.ledger(key)))
-
-  if layer.ledger(key) is some(ledger) { ledger_is_paired(key.merge_rule(), ledger) }
 }
 
 spec fn is_mentioned<V: Equal + Owned + Copy, Name: Owned + Copy>(field: Summary<V, Name>) -> Bool {
@@ -254,19 +273,5 @@ internal proof fn summary_says_all<K: FieldKey, V: Equal + Owned + Copy, Name: O
     ledger_is_split(second)
     ledger_is_paired(key.merge_rule(), first)
     ledger_is_paired(key.merge_rule(), second)
-  }
-}
-
-// A field that isn't a list has no withdrawals, and its lone contributor gave just its value.
-internal proof fn own_values_add_up<K: FieldKey, V: Equal + Owned + Copy, Name: Owned + Copy>(
-  key: K,
-  layer: Layer<K, V, Name>,
-) {
-  require key.merge_rule() is not :append
-
-  spec own = summary(layer.ledger(key))
-  claim own.withdrawals.size == 0
-  claim if layer.contributors(key).size <= 1 {
-    identical(joined(own.breakdown), if own.value is some(value) { [value] } else { [] })
   }
 }

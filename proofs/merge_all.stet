@@ -121,7 +121,6 @@ proof fn stacked_lists<K: FieldKey, V: Equal + Owned + Copy, Name: Owned + Copy,
       stacked_lists(key, rest, items_in(own.withdrawals) + withdrawn, combine)
       left = withdrawn_from(below, own.withdrawals)
       items_left_twice(below.items, items_in(own.withdrawals), withdrawn)
-      items_left_join(left.items, own.items, withdrawn)
       shares_left_twice(below.breakdown, items_in(own.withdrawals), withdrawn)
       shares_left_join(left.breakdown, own.breakdown, withdrawn)
       stacked_has_value(key, rest, combine)
@@ -183,7 +182,6 @@ proof fn stacked_history<K: FieldKey, V: Equal + Owned + Copy, Name: Owned + Cop
   if stack.last() is some(last) {
     stacked_history(key, stack[..stack.size - 1], combine)
     summary_is_faithful(key, last)
-    summary_is_well_formed(key, last)
     stacked_has_value(key, stack[..stack.size - 1], combine)
     if stacked(key, stack[..stack.size - 1], combine) returns below { no_withdrawals(below) }
   }

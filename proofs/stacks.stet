@@ -96,8 +96,6 @@ proof fn overlay_is_well_formed<K: FieldKey, V: Equal + Owned + Copy, Name: Owne
 ) {
   require is_well_formed(key, below), is_well_formed(key, above)
   claim is_well_formed(key, overlaid(key, below, above, total))
-
-  no_withdrawals(below)
 }
 
 proof fn stack_is_well_formed<K: FieldKey, V: Equal + Owned + Copy, Name: Owned + Copy>(
@@ -113,7 +111,6 @@ proof fn stack_is_well_formed<K: FieldKey, V: Equal + Owned + Copy, Name: Owned 
   if stack.last() is some(last) {
     rest = stack[..stack.size - 1]
     stack_is_well_formed(key, rest, total)
-    summary_is_well_formed(key, last)
     overlay_is_well_formed(key, stacked(key, rest, total), summary(last.ledger(key)), total)
   }
 }
@@ -169,6 +166,7 @@ proof fn fallbacks_are_associative<K: FieldKey, V: Equal + Owned + Copy, Name: O
       folds_join(key, first, joined(lower), joined(upper), total)
       fold_is_total(key, folded(key, first, joined(lower), total), joined(upper), total)
     } else {
+      // The prover finds this case by itself. Both groupings combine the total of what `c` keeps.
       fold_is_total(key, second, joined(upper), total)
       fold_is_total(key, total(key, first, second), joined(upper), total)
     }
