@@ -90,17 +90,21 @@ Your key type gives each field its rule, so layers can't disagree about it. It h
 `merge_all` takes time in proportion to what the layers hold, plus a list's items and contributors for each withdrawal from it, plus your `combine` calls. Those only borrow their values, so one that joins texts or lists copies all that came before, each time. In a stack of many thousands of layers, use `:append` for those.
 
 ## What's proved
-These hold for any rules, keys and names, and for any values whose `==` is true just when they're the same. Those on building, merging and itemizing are proved for floats too. The claims are in layers.stet, and the laws about several calls are in proved.stet.
+These hold for any rules, keys and names, and for any values whose `==` is true just when they're the same. Building, merging and `breakdown` are proved for floats too, but the laws aren't. The laws are in proved.stet, and the other claims are in layers.stet.
 
 **Building a layer**
 - `Layer.of` fails just when a change doesn't suit its rule or a combined field is set twice, and it reports the first such change.
-- Otherwise the layer has just the fields that its changes mention. Since its last unset, each holds the last value that it was set to, or else its first fallback, or the items that were appended and not then withdrawn. A list that was given items and has none left has no value. The layer names itself once for each field that has a value, and remembers each unset, and each withdrawal since then with the number of items that it removed. Its value is a fallback, which a value beneath can stop, just if it says nothing but fallbacks about that field.
+- Otherwise the layer has just the fields that its changes mention. Since its last unset, each holds the last value that it was set to, or else its first fallback, or the items that were appended and not then withdrawn. A list that was given items and has none left has no value.
+- The layer names itself once for each field that has a value. It remembers each unset, and each withdrawal since then with the number of items that it removed.
+- A field's value gives way to a value beneath just if the layer says nothing but fallbacks about that field.
 
 **Merging**
-- `merge` replaces, appends or combines each field as its rule says, later over earlier, and leaves alone a field that only one side mentions. The later layer's withdrawals first remove the earlier one's equal items, in order, and each adds what it removed to its count. A contributor that loses its last item is dropped. So is the later layer's fallback if the earlier one has a value, and its other values are then combined onto that one, in order.
-- `merge_all` gives each field the contributors, the breakdown, and the items or the value, of the layers from the last one that unset or replaced it onward, in order, less what a later layer withdraws, and any fallback that has a value beneath it. It has just the fields that some layer mentions, and remembers the last unset of each, and the withdrawals since then with their counts.
-- Both fail just when `combine` fails on values that the result would have kept, and with a failure that it gave.
-- Once a stack has merged, putting a layer on top with `merge` gives the fields that `merge_all` gives for the longer stack, and if either way succeeds, the other doesn't fail.
+- `merge` replaces, appends or combines each field as its rule says, later over earlier, and leaves alone a field that only one side mentions.
+- The later layer's withdrawals first remove the earlier one's equal items, in order, and each adds what it removed to its count. A contributor that loses its last item is dropped.
+- The later layer's fallback is dropped if the earlier one has a value. If the later layer is a merged run, its other values are then combined onto the earlier value, in order.
+- `merge_all` builds each field's value, contributors and breakdown from the layers in order, starting at the last one that unset or replaced it. It leaves out what a later layer withdraws, and any fallback that has a value beneath it.
+- Its result has just the fields that some layer mentions. It remembers the last unset of each, and the withdrawals since then with their counts.
+- `merge` and `merge_all` fail just when `combine` fails on values that the result would have kept, and with a failure that it gave.
 
 **Reading**
 - `value`, `items`, `contributors` and `unset_by` agree with `field`.
@@ -109,6 +113,7 @@ These hold for any rules, keys and names, and for any values whose `==` is true 
 
 **The laws**
 - Merging any run of adjacent layers ahead of time with `merge_all` changes no value, contributor, unset, breakdown or withdrawal, counts included, and not the order of the keys. Nor does any field change if you cut a stack in two and join the parts with `merge`, or regroup three layers.
+- Once a stack has merged, putting a layer on top with `merge` gives the same fields as `merge_all` of the longer stack. If either way succeeds, the other doesn't fail.
 - The empty layer changes no field on either side, and merging with it can't fail.
 - Nothing beneath an unset comes back, in a stack of any depth, even if the field is refilled and those layers are merged first.
 - Once a layer withdraws an item, a stack has an equal one only if that layer or a later one does. An item is only lost if a later layer unsets the field or withdraws an equal one.
@@ -116,18 +121,21 @@ These hold for any rules, keys and names, and for any values whose `==` is true 
 - A stack's field has a value if a layer offers it a fallback and nothing unsets it afterward.
 - Short of an unset, `merge` keeps each item or counts it as removed: the items and the counts add up to the same total before and after.
 - A breakdown names just the field's contributors, in order, and is empty just when there's no value. A list's entries join up to the list, and a lone entry is the value. A combined field's entries, combined in order, give its value: that's true of a new layer, and `merge` and `merge_all` keep it true.
-- `Layer.of`, `merge`, `merge_all` and `breakdown` always finish. `Layer.of` and `breakdown` never panic, and nor do `merge` and `merge_all` where nothing is withdrawn. Otherwise a merge only panics if one withdrawal's count passes the largest Int, which would take centuries of removing items.
+- `Layer.of`, `merge`, `merge_all` and `breakdown` always finish. `Layer.of` and `breakdown` never panic, and nor do `merge` and `merge_all` where nothing is withdrawn. With withdrawals, a merge's only panic is the one that says that a count is too large.
 
 **Where the proofs stop**
-- The first law, and the one on a combined field's entries, need an associative `combine` that's the same in every merge, and nothing checks yours. If it can fail, it has to agree with some associative function wherever it succeeds, as a checked sum does with a wrapping one. The laws then compare merges that succeed, since one grouping may fail where another doesn't. Regrouping three layers with `merge` alone is proved for a `combine` that can't fail. For a combined field with a fallback, the first law also supposes that each layer's entries combine to its value, which the other law shows of all that you build and merge with that `combine`.
-- The last law supposes that your `combine` and `merge_rule`, hashing and comparing your keys, and comparing your values, finish without a panic, and that memory doesn't run out.
+- The laws compare merges that succeed. One grouping may fail where another doesn't.
+- Two laws need an associative `combine` that's the same in every merge: that merging ahead of time changes nothing, and that a combined field's entries give its value. Nothing checks yours. If it can fail, it has to agree with some associative function wherever it succeeds, as a checked sum does with a wrapping one.
+- Regrouping three layers with `merge` alone is proved for a `combine` that can't fail.
+- Finishing without a panic depends on your own code doing so: `combine`, `merge_rule`, hashing your keys, and comparing your keys and values. It also supposes that memory doesn't run out.
 
 ## What's only tested or checked
 - Calling `value` on a list field, or `items` on any other, is caught at run time, by a panic. Tests cover both.
+- A merge checks each withdrawal's count, and panics if it would pass the largest Int, which would take centuries of removing items. That a smaller count never causes this panic is only tested.
 - If `combine` would fail on several fields, tests show that a merge reports the first that it meets, going through each layer's keys in order. The proof allows any of them.
 - That `combine` isn't even called on a discarded value or a fallback that does nothing, where it might panic, is only tested.
 - If `combine` fails on the same values however they're grouped, tests show that merging a run ahead of time, where that succeeds, doesn't change whether the stack fails.
-- Values with an `equals` of their own, or that hold floats inside them, are only tested. The laws aren't proved for floats either.
+- Values with an `equals` of their own, or that hold floats inside them, are only tested.
 - The text of each `Mistake` is only tested, and so is `==` on layers.
 - So is speed. A script merges a million layers, and three layers of a million fields, and drops a fallback from a run of a million layers. It also makes 1,000 withdrawals from a list of 100,000 texts, which takes about half a second if one layer gave them, and two seconds if each came from its own.
 
