@@ -4,6 +4,7 @@ import layers { Change, Contribution, Field, FieldKey, Layer, Rule, Withdrawal, 
 
 table Term | rule: Rule {
   fees     | :append
+  taxes    | :append
   price    | :replace
   discount | :combine
 }
@@ -142,6 +143,18 @@ test "an unset discards the withdrawals beneath it, and hides its items from tho
   expect terms.items(:fees) == [20] and terms.unset_by(:fees) == "promo"
   expect terms.breakdown(:fees) == [gave_items("promo", [20])]
   expect terms.withdrawals(:fees) == [withdrew("customer", 50, 1)]
+}
+
+test "a cleared list keeps its place among the keys, and other lists keep their withdrawals" {
+  terms = resolve([
+    Terms.of("standard", [:append(:fees, [50]), :set(:price, 900), :append(:taxes, [3, 4])]),
+    Terms.of("customer", [:withdraw(:fees, 50), :withdraw(:taxes, 3)]),
+    Terms.of("reset", [:unset(:fees)]),
+  ])
+
+  expect terms.keys() == [:fees, :price, :taxes] and terms.items(:fees) is none
+  expect terms.items(:taxes) == [4] and terms.contributors(:taxes) == ["standard"]
+  expect terms.withdrawals(:taxes) == [withdrew("customer", 3, 1)]
 }
 
 test "of layers with the same name, only the one that's emptied is dropped" {

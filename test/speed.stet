@@ -1,0 +1,61 @@
+// Runs work that takes a moment if its cost is in proportion to its size, and many seconds if not.
+import layers { Change, Field, FieldKey, Layer, Mistake, Rule, Withdrawal, merge_all }
+import tasks
+
+const size = 100_000
+
+table Term | rule: Rule {
+  fees     | :append
+}
+
+Term is FieldKey {
+  fn merge_rule(self) -> Rule { @rule }
+}
+
+type Terms = Layer<Term, Text, Text>
+type Changes = List<Change<Term, Text>>
+
+fn keep_later(_key: Term, _earlier: Text, later: Text) -> Text { later }
+
+// The limit is on CPU time, so a busy machine doesn't reach it.
+fn expect_quick(title: Str, is_right: fn() -> Bool fails Mistake<Term>) {
+  was_right = tasks.isolated(
+    limits: tasks.Limits { cpu: :total(1s) },
+    () => is_right(),
+  ) catch tasks.StopReport(report) {
+    panic("{title}: {report}")
+  }
+
+  if not was_right { panic("{title}: the answer is wrong") }
+}
+
+fn clears_withdrawn_list() {
+  fees = List.filled_by(size, number => "fee{number}")
+  waivers: Changes = fees.map(fee => :withdraw(:fees, fee))
+  standard = Terms.of("standard", [:append(:fees, fees)])
+  above = [
+    Terms.of("reset", [:unset(:fees)]),
+    Terms.of("promo", [:append(:fees, ["fee1", "fee2", "fee1"])]),
+    Terms.of("waiver", [:withdraw(:fees, "fee1")]),
+  ]
+
+  for per_layer in [size, 1] {
+    beneath = [standard] + waivers.chunks(per_layer).map(changes => Terms.of("customer", changes))
+    cleared = beneath + above[..1]
+    expect_quick("clearing a withdrawn list", () => {
+      terms = merge_all(cleared, keep_later)
+      terms.field(:fees) == Field { unset_by: "reset" } and terms.withdrawals(:fees).is_empty()
+    })
+
+    for refilled in [beneath + above, beneath + [merge_all(above, keep_later)]] {
+      expect_quick("refilling a cleared list", () => {
+        terms = merge_all(refilled, keep_later)
+        terms.field(:fees)
+            == Field { value: :list(["fee2"]), contributors: ["promo"], unset_by: "reset" }
+          and terms.withdrawals(:fees) == [Withdrawal { item: "fee1", layer: "waiver", removed: 2 }]
+      })
+    }
+  }
+}
+
+fn main() { clears_withdrawn_list() }
