@@ -112,19 +112,30 @@ pub fn Layer.of(name: Name, take changes: List<Change<K, V>>) -> Layer<K, V, Nam
     succeeds
   }
 
+  cleared_at = last_clearings(changes)
   var fields = Map<K, Ledger<V, Name>>()
   for at, change in take changes {
-    invariant every key: K { is_built((old changes)[..at], name, key, fields.get(key)) }
+    invariant every key: K {
+      (cleared_at.get(key) is some(position) and position >= at)
+        or is_built((old changes)[..at], name, key, fields.get(key))
+    }
+
     invariant identical(fields.keys(), first_mentions((old changes)[..at].map(key_of)))
 
     // A list field never holds a single value, which an append would overwrite.
     invariant every key, ledger in fields { is_sound(key.merge_rule(), ledger) }
+    invariant every _, ledger in fields { ledger.field.contributors.size <= 1 }
     invariant first_mistake((old changes)[..at]) is none
 
     spec before = fields
     spec made = change
     spec changed = key_of(change)
-    proof built_is_explained((old changes)[..at], name, changed, fields.get(changed))
+    prove if changed.merge_rule() is not :append {
+      (fields.get(changed)?.field.value is not none) == is_given((old changes)[..at], changed)
+    } by {
+      built_is_explained((old changes)[..at], name, changed, fields.get(changed))
+    }
+
     prove identical(
       (old changes)[..at + 1].map(key_of),
       (old changes)[..at].map(key_of) + [changed],
@@ -157,7 +168,10 @@ pub fn Layer.of(name: Name, take changes: List<Change<K, V>>) -> Layer<K, V, Nam
         if key.merge_rule() is not :append { fail Mistake.needs_list(key) }
         edit ledger = fields.get_or_insert(key, Ledger {})
         proof lone_share_is_left(ledger, item)
-        removed = ledger.remove(item)
+
+        // If a later change will discard the list, there's no need to search it.
+        is_discarded = cleared_at.get(key) is some(position) and position > at
+        removed = if is_discarded { 0 } else { ledger.remove(item) }
         proof ledger_is_split(ledger)
         ledger.withdrawals.push(Withdrawal { item, layer: name, removed })
       }
@@ -168,9 +182,12 @@ pub fn Layer.of(name: Name, take changes: List<Change<K, V>>) -> Layer<K, V, Nam
       key == changed or identical(fields.get(key), before.get(key))
     }
 
-    prove is_after(name, made, before.get(changed) else Ledger {}, fields[changed])
+    prove (cleared_at.get(changed) is some(position) and position > at)
+      or is_after(name, made, before.get(changed) else Ledger {}, fields[changed])
     prove every key: K {
-      is_built((old changes)[..at + 1], name, key, fields.get(key))
+      if not (cleared_at.get(key) is some(position) and position > at) {
+        is_built((old changes)[..at + 1], name, key, fields.get(key))
+      }
     } by {
       building_step(old changes, at, name, key, before.get(key), fields.get(key))
     }
@@ -186,6 +203,22 @@ pub fn Layer.of(name: Name, take changes: List<Change<K, V>>) -> Layer<K, V, Nam
   }
 
   Layer { fields }
+}
+
+// For each list that's unset, the position of the last change that unsets it. Unsets before the
+// first withdrawal can't spare one, so they're left out, and most layers need no entries.
+fn last_clearings<K: FieldKey, V: Equal + Owned + Copy>(changes: [Change<K, V>]) -> Map<K, Int> {
+  claim every key, at in result { is_cleared_at(changes, key, at) }
+
+  var positions = Map<K, Int>()
+  first = changes.find_where(change => change is :withdraw(_, _)) else return positions
+  for at in first..changes.size {
+    invariant every key, position in positions { is_cleared_at(changes, key, position) }
+
+    if changes[at] is :unset(key) and key.merge_rule() is :append { positions[key] = at }
+  }
+
+  positions
 }
 
 // Appends to a list of the layer that's being built, which has no other contributor.
@@ -441,7 +474,7 @@ pub fn merge<K: FieldKey, V: Equal + Owned + Copy, Name: Owned + Copy, E>(
 }
 
 // Merges all but the fields that the caller is going to discard. Those only keep their place in the
-// order of the keys, so `combine` is never given their values.
+// order of the keys, so `combine` is never given their values, and their lists aren't searched.
 fn merge_kept<K: FieldKey, V: Equal + Owned + Copy, Name: Owned + Copy, E>(
   take earlier: Layer<K, V, Name>,
   later: Layer<K, V, Name>,
@@ -515,7 +548,10 @@ fn merge_kept<K: FieldKey, V: Equal + Owned + Copy, Name: Owned + Copy, E>(
       and identical(later.keys()[done], key)
     proof filter_one_more(later.keys(), done, other => (old earlier).field(other) is none)
 
-    if is_discarded(key) {
+    // Combining might fail, and a withdrawal reads the whole list. Anything else is quicker to
+    // merge than to ask about.
+    is_worth_skipping = key.merge_rule() is :combine or not ledger.withdrawals.is_empty()
+    if is_worth_skipping and is_discarded(key) {
       fields[key] = ledger
     } else {
       merge_field(key, edit fields.get_or_insert(key, Ledger {}), ledger, combine)
@@ -614,9 +650,9 @@ pub fn merge_all<K: FieldKey, V: Equal + Owned + Copy, Name: Owned + Copy, E>(
 
     spec below = merged
 
-    // If a layer above will discard a combined value, any will do, and `combine` might fail.
+    // If a layer above will discard a field, any value will do.
     merged = merge_kept(merged, layer, key => {
-      key.merge_rule() is :combine and unset_at.get(key) is some(position) and position > at
+      unset_at.get(key) is some(position) and position > at
     }, combine)
 
     prove every key: K {
@@ -867,6 +903,14 @@ spec fn key_of<K: FieldKey, V: Equal + Owned + Copy>(change: Change<K, V>) -> K 
   match change {
     :set(key, _) | :append(key, _) | :unset(key) | :withdraw(key, _) | :fallback(key, _) => key
   }
+}
+
+spec fn is_cleared_at<K: FieldKey, V: Equal + Owned + Copy>(
+  changes: [Change<K, V>],
+  key: K,
+  at: Int,
+) -> Bool {
+  key.merge_rule() is :append and changes.get(at) is some(:unset(cleared)) and cleared == key
 }
 
 // Each key once, in order of first mention.

@@ -123,7 +123,9 @@ proof fn building_step<K: FieldKey, V: Equal + Owned + Copy, Name: Owned + Copy>
   before: Ledger<V, Name>?,
   after: Ledger<V, Name>?,
 ) {
-  require 0 <= at < changes.size, is_built(changes[..at], name, key, before)
+  require 0 <= at < changes.size
+  require (changes[at] is :unset(cleared) and cleared == key)
+    or is_built(changes[..at], name, key, before)
   require if key == key_of(changes[at]) {
     after is some(ledger) and is_after(name, changes[at], before else Ledger {}, ledger)
   } else {

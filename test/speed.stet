@@ -39,6 +39,11 @@ fn clears_withdrawn_list() {
     Terms.of("waiver", [:withdraw(:fees, "fee1")]),
   ]
 
+  expect_quick("clearing a withdrawn list in one layer", () => {
+    terms = Terms.of("reset", [:append(:fees, fees)] + waivers + [:unset(:fees)])
+    terms == above[0]
+  })
+
   for per_layer in [size, 1] {
     beneath = [standard] + waivers.chunks(per_layer).map(changes => Terms.of("customer", changes))
     cleared = beneath + above[..1]
