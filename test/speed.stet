@@ -63,4 +63,29 @@ fn clears_withdrawn_list() {
   }
 }
 
-fn main() { clears_withdrawn_list() }
+fn appends_after_stale_withdrawals() {
+  stale: Changes = List.filled_by(size, number => :withdraw(:fees, "fee{number}"))
+  empty: Changes = List.filled(size, :append(:fees, []))
+  emptied = stale + [:append(:fees, ["50"]), :withdraw(:fees, "50")] + empty
+
+  expect_quick("appending nothing to an emptied list", () => {
+    terms = Terms.of("customer", emptied)
+    terms.field(:fees) == Field {}
+      and terms.withdrawals(:fees).map(made => made.removed) == List.filled(size, 0) + [1]
+  })
+
+  expect_quick("refilling an emptied list", () => {
+    terms = Terms.of("customer", emptied + [:append(:fees, ["7"])])
+    terms.field(:fees) == Field { value: :list(["7"]), contributors: ["customer"] }
+  })
+
+  expect_quick("giving only an empty list", () => {
+    terms = Terms.of("customer", stale + empty)
+    terms.field(:fees) == Field { value: :list([]), contributors: ["customer"] }
+  })
+}
+
+fn main() {
+  clears_withdrawn_list()
+  appends_after_stale_withdrawals()
+}
