@@ -85,7 +85,43 @@ fn appends_after_stale_withdrawals() {
   })
 }
 
+// A stretch of changes to one list. All but `waive_one` are long.
+type Stretch = append_items | append_nothing | withdraw_stale | waive_one | waive_many | unset
+
+fn changes_in(stretch: Stretch) -> Changes {
+  List.filled_by(if stretch is :waive_one { 2 } else { size }, at => match stretch {
+    :append_items => :append(:fees, ["kept"])
+    :append_nothing => :append(:fees, [])
+    :withdraw_stale => :withdraw(:fees, "absent")
+    :waive_one | :waive_many if at % 2 == 0 => :append(:fees, ["waived"])
+    :waive_one | :waive_many => :withdraw(:fees, "waived")
+    :unset => :unset(:fees)
+  })
+}
+
+// The one slow case that README.md allows: many withdrawals from a long list stay on record.
+fn may_be_slow(stretches: [Stretch]) -> Bool {
+  kept = stretches[(stretches.find_last_where(stretch => stretch is :unset) else 0)..]
+  grown_at = kept.find(:append_items) else return false
+  kept[grown_at..].any(stretch => stretch is :withdraw_stale | :waive_many)
+}
+
+fn builds_any_three_stretches() {
+  for first in Stretch.all {
+    for second in Stretch.all {
+      for third in Stretch.all {
+        stretches = [first, second, third]
+        if may_be_slow(stretches) { continue }
+        expect_quick("building {stretches}", () => {
+          Terms.of("customer", stretches.flat_map(changes_in)).keys() == [:fees]
+        })
+      }
+    }
+  }
+}
+
 fn main() {
+  builds_any_three_stretches()
   clears_withdrawn_list()
   appends_after_stale_withdrawals()
 }
