@@ -89,7 +89,7 @@ Your key type gives each field its rule, so layers can't disagree about it. It h
 
 `merge_all` takes time in proportion to what the layers hold, plus a list's items and contributors for each withdrawal that stays on record, plus your `combine` calls. Those only borrow their values, so one that joins texts or lists copies all that came before, each time. In a stack of many thousands of layers, use `:append` for those.
 
-A withdrawal costs the same however long its list is if the same call unsets it, by a later layer of a `merge_all` or a later change of a `Layer.of`.
+`Layer.of` takes time in proportion to what its changes hold, plus a list's items for each withdrawal that stays on record. A withdrawal costs the same however long its list is if the same call unsets it, by a later layer of a `merge_all` or a later change of a `Layer.of`.
 
 ## What's proved
 These hold for any rules, keys and names, and for any values whose `==` is true just when they're the same. Building, merging and `breakdown` are proved for floats too, but the laws aren't. The laws are in proved.stet, and the other claims are in layers.stet.
@@ -140,6 +140,6 @@ These hold for any rules, keys and names, and for any values whose `==` is true 
 - Values with an `equals` of their own, or that hold floats inside them, are only tested.
 - The text of each `Mistake` is only tested, and so is `==` on layers.
 - So is speed. A script merges a million layers, and three layers of a million fields, and drops a fallback from a run of a million layers. It also makes 1,000 withdrawals from a list of 100,000 texts, which takes about half a second if one layer gave them, and two seconds if each came from its own.
-- That a list isn't searched for a withdrawal that the same call unsets is tested on generated changes. test/speed.stet also allows a second to withdraw and unset 100,000 texts.
+- That a list isn't searched for a withdrawal that the same call unsets is tested on generated changes. test/speed.stet also allows a second to withdraw and unset 100,000 texts, or to build a layer from three stretches of up to 100,000 appends, withdrawals or unsets.
 
 tests/model.tests also compares stacks, groupings and failures with a slow model, and tests/withdrawals.tests compares withdrawals and their counts with another. Both are written separately from the claims.

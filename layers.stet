@@ -62,6 +62,8 @@ internal data Ledger<V, Name> {
   // Those since the last unset. They've been applied to the items here, and a later merge still has
   // to apply them to whatever is beneath.
   withdrawals: List<Withdrawal<V, Name>> = [],
+  // Whether any of those has removed an item, so that an append needn't read them all.
+  has_removed: Bool = false,
   // Whether the first of `values` is a fallback, which a later merge has to drop if it finds a
   // value beneath. One that's above an unset can never meet a value, so it's kept as an ordinary
   // set.
@@ -173,7 +175,10 @@ pub fn Layer.of(name: Name, take changes: List<Change<K, V>>) -> Layer<K, V, Nam
         is_discarded = cleared_at.get(key) is some(position) and position > at
         removed = if is_discarded { 0 } else { ledger.remove(item) }
         proof ledger_is_split(ledger)
-        ledger.withdrawals.push(Withdrawal { item, layer: name, removed })
+        ledger.record(Withdrawal { item, layer: name, removed })
+
+        // Saying this here, apart from the other kinds of change, keeps the search short.
+        prove is_discarded or is_after(name, made, before.get(changed) else Ledger {}, ledger)
       }
     }
 
@@ -237,7 +242,7 @@ fn Ledger.add_items<V: Equal + Owned + Copy, Name: Owned + Copy>(
   }
 
   // A layer that has withdrawn all its own items didn't give only an empty list.
-  if items.is_empty() and @withdrawals.any(withdrawal => withdrawal.removed > 0) { return }
+  if items.is_empty() and @has_removed { return }
   @sizes = [items.size]
   @field.contributors = [name]
   @field.value = :list(items)
@@ -272,8 +277,20 @@ fn Ledger.apply<V: Equal + Owned + Copy, Name: Owned + Copy>(
       withdrawals[..at].map(tally_of) + [tally_of(withdrawal)],
     )
     removed = withdrawal.removed.checked_add(@remove(withdrawal.item)) else count_overflowed()
-    @withdrawals.push(Withdrawal { ..withdrawal, removed })
+    @record(Withdrawal { ..withdrawal, removed })
   }
+}
+
+fn Ledger.record<V: Equal + Owned + Copy, Name: Owned + Copy>(
+  edit self,
+  take withdrawal: Withdrawal<V, Name>,
+) {
+  proved require is_balanced(:append, self)
+  claim is_sound(:append, self), identical(@withdrawals, old @withdrawals + [old withdrawal])
+  claim identical(@field, old @field), identical(@sizes, old @sizes)
+
+  if withdrawal.removed > 0 { @has_removed = true }
+  @withdrawals.push(withdrawal)
 }
 
 // Items are counted as they're removed, one at a time, so it would take centuries to get here.
@@ -796,13 +813,14 @@ spec fn is_sound<V: Equal + Owned + Copy, Name: Owned + Copy>(
 
 // A field has the kind of value that its rule calls for, and has contributors just if it has a
 // value. Each has its part of that value. Only a list has withdrawals, and only a single value with
-// no unset beneath it has a fallback.
+// no unset beneath it has a fallback. `has_removed` is never out of date, so it can't affect `==`.
 spec fn is_balanced<V: Equal + Owned + Copy, Name: Owned + Copy>(
   rule: Rule,
   ledger: Ledger<V, Name>,
 ) -> Bool {
   count = ledger.field.contributors.size
   (rule is :append or ledger.withdrawals.size == 0)
+    and ledger.has_removed == ledger.withdrawals.any(withdrawal => withdrawal.removed > 0)
     and (not ledger.has_fallback
       or (rule is not :append and count > 0 and ledger.field.unset_by is none))
     and (count > 0) == (ledger.field.value is not none)

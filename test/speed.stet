@@ -6,6 +6,8 @@ const size = 100_000
 
 table Term | rule: Rule {
   fees     | :append
+  price    | :replace
+  discount | :combine
 }
 
 Term is FieldKey {
