@@ -65,6 +65,8 @@ Your key type gives each field its rule, so layers can't disagree about it. It h
 
 `:unset(key)` discards the value, the contributors and the withdrawals beneath it. A merged layer remembers the unset even after the field is refilled, so you can merge any run of adjacent layers ahead of time, and stack the result like any other layer.
 
+**Runs that you stack together mustn't share a layer, or it counts twice.** Names are only labels, so nothing notices or refuses that. Say that standard gives discount 5 and fee 50, and regional withdraws the fee. If you merge standard with regional, and standard with customer, and then merge those two, the discount is 10 and the waived fee is back. Put each layer in just one run instead: merge standard with regional, and then put customer alone on top. The discount is then 5, and the fee stays waived. One run can still be the base of any number of separate stacks.
+
 `:fallback(key, value)` sets a replaced or combined field only if it has no value beneath, from an earlier layer or an earlier change of the same layer. Later layers then treat it like any other set. If there's a value beneath, even 0 or an empty text, it does nothing and its layer isn't a contributor. A field that was unset has no value, so a fallback above the unset is used. A merged run remembers its fallback: stack the run over a value, and the fallback drops out while the run's other values stay.
 
 `:withdraw(key, item)` removes every equal item beneath it from a list, whether an earlier layer gave it or an earlier change of the same layer. The other items keep their order and their sources, and an equal item that's appended afterward stays. The item needn't be there. A layer that gave items and has none left is no longer a contributor, though one that gave only an empty list still is, and a list with no contributor has no value. A merged run carries its withdrawals, which go on removing and counting items when you stack it over other layers. Items match by `==`, so a NaN can't be withdrawn.

@@ -145,6 +145,21 @@ test "an unset discards the withdrawals beneath it, and hides its items from tho
   expect terms.withdrawals(:fees) == [withdrew("customer", 50, 1)]
 }
 
+test "a layer that two runs share counts twice, so README.md says to stack it once" {
+  standard = Terms.of("standard", [:set(:discount, 5), :append(:fees, [50])])
+  regional = Terms.of("regional", [:withdraw(:fees, 50)])
+  customer = Terms.of("customer", [:set(:price, 850)])
+  base = merge(standard, regional, add)
+
+  twice = resolve([base, merge(standard, customer, add)])
+  expect twice.value(:discount) == 10
+  expect twice.breakdown(:discount) == [gave("standard", 5), gave("standard", 5)]
+  expect twice.items(:fees) == [50] and twice.contributors(:fees) == ["standard"]
+
+  once = resolve([base, customer])
+  expect once.value(:discount) == 5 and once.items(:fees) is none
+}
+
 test "a cleared list keeps its place among the keys, and other lists keep their withdrawals" {
   terms = resolve([
     Terms.of("standard", [:append(:fees, [50]), :set(:price, 900), :append(:taxes, [3, 4])]),
