@@ -55,7 +55,7 @@ customer waived 50, which removed 1
 demo/main.stet is a longer program, whose values are of several kinds.
 
 ## Rules
-Your key type gives each field its rule, so layers can't disagree about it. It has to be a type that you declare, so wrap a Text in a record. If the rules are only known at run time, put the rule in the key, as test/large.stet does, and make all your keys in one place. Two keys that differ only in their rule are separate fields, and unsetting one leaves the other.
+Your key type gives each field its rule, so layers can't disagree about it. It has to be a type that you declare, so wrap a Text in a `data` record, as under [Text keys](#text-keys). If the rules are only known at run time, put the rule in the key, as test/large.stet does, and make all your keys in one place. Two keys that differ only in their rule are separate fields, and unsetting one leaves the other.
 
 | Rule | A layer says | The merged field has | Its contributors are |
 |-|-|-|-|
@@ -70,6 +70,35 @@ Your key type gives each field its rule, so layers can't disagree about it. It h
 `:fallback(key, value)` sets a replaced or combined field only if it has no value beneath, from an earlier layer or an earlier change of the same layer. Later layers then treat it like any other set. If there's a value beneath, even 0 or an empty text, it does nothing and its layer isn't a contributor. A field that was unset has no value, so a fallback above the unset is used. A merged run remembers its fallback: stack the run over a value, and the fallback drops out while the run's other values stay.
 
 `:withdraw(key, item)` removes every equal item beneath it from a list, whether an earlier layer gave it or an earlier change of the same layer. The other items keep their order and their sources, and an equal item that's appended afterward stays. The item needn't be there. A layer that gave items and has none left is no longer a contributor, though one that gave only an empty list still is, and a list with no contributor has no value. A merged run carries its withdrawals, which go on removing and counting items when you stack it over other layers. Items match by `==`, so a NaN can't be withdrawn.
+
+## Text keys
+Declare the record with `data`, so that a refusal can show its key.
+
+```stet
+import local/layers { FieldKey, Layer, Rule }
+
+data Setting { name: Text }
+
+Setting is FieldKey {
+  fn merge_rule(self) -> Rule {
+    match @name {
+      "fees" | "taxes" => :append
+      "discount" => :combine
+      else => :replace
+    }
+  }
+}
+
+fn main() {
+  fees = Setting { name: "fees" }
+  _ = Layer<Setting, Int, Text>.of("customer", [:set(fees, 50)])  // A mistake: fees is a list.
+}
+```
+Nothing catches that refusal, so the program stops with:
+```
+error: Setting { name: "fees" } is a list, so it's appended to and can't be set
+```
+**A plain record, `type Setting { name: Text }`, hides both the field and the reason.** Stet won't log what such a record holds, so the same program prints only `error: Mistake`. So does a `data` key with a plain record inside it. `stet check` warns of both. If you need a plain record, give it a `text` method, with `Setting is Shown`.
 
 ## Calls
 | Call | What it does |
