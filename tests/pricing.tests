@@ -104,6 +104,21 @@ test "an item that's appended afterward stays, and a merged run goes on withdraw
   expect merge(standard, run, add) == terms
 }
 
+test "a large count goes on growing when its run is stacked" {
+  many = List.filled(100_000, 50)
+  standard = Terms.of("standard", [:append(:fees, many), :append(:fees, [7])])
+  regional = Terms.of("regional", [:append(:fees, many)])
+  customer = Terms.of("customer", [:withdraw(:fees, 50)])
+
+  terms = resolve([standard, regional, customer])
+  expect terms.items(:fees) == [7] and terms.contributors(:fees) == ["standard"]
+  expect terms.withdrawals(:fees) == [withdrew("customer", 50, 200_000)]
+
+  run = merge(regional, customer, add)
+  expect run.withdrawals(:fees) == [withdrew("customer", 50, 100_000)]
+  expect merge(standard, run, add) == terms
+}
+
 test "a list that loses every item has no value, unless some layer gave an empty one" {
   stack = [
     Terms.of("standard", [:append(:fees, [50])]),
