@@ -10,7 +10,7 @@ None.
 4. What a layer unset never comes back, even if the field is refilled and those layers are merged ahead of time.
 5. A field names exactly the layers that contributed to it, in order, and none that was replaced or cleared, or whose items were all withdrawn.
 6. A layer leaves alone the fields that it doesn't mention.
-7. A merge fails only when the combining function does on values that would be kept, and a layer is refused only for a change that's a mistake. Neither panics unless the user's own code does, with one exception that the owner accepts: a merge panics if a withdrawal's count would pass the largest Int. Where nothing is withdrawn, there's no exception.
+7. A merge fails only when the combining function does on values that would be kept, and a layer is refused only for a change that's a mistake. Neither panics unless the user's own code does, with one exception that the owner accepts: a merge panics if a withdrawal's count would pass the largest Int, and never for a smaller count. Where nothing is withdrawn, there's no exception.
 8. A withdrawn item never comes back unless it's appended again, and a withdrawal removes nothing else.
 9. A breakdown adds up: it names just the field's contributors, and its entries, joined or combined in order, give the field's value.
 10. A fallback never replaces or changes a value beneath it, and one that does nothing is never named as a contributor.
@@ -26,6 +26,6 @@ None.
 - A withdrawal removes every equal item beneath it, from earlier layers and from earlier changes of its own layer. It mentions the field even if it removes nothing, but it isn't an unset and doesn't make its layer a contributor. Withdrawing from a replaced or combined field is a mistake.
 - A field lists its withdrawals since its last unset, in the order made, with repeats. An item counts toward the first withdrawal that reaches it, and toward none if it's beneath an unset.
 - Items match by their type's `==`. So withdrawing 0.0 removes -0.0 too, and a NaN can't be withdrawn.
-- Layer names are only labels. Two layers with the same name are both listed, each with its own entry in a breakdown, and a layer that's merged twice counts twice.
+- Layer names are only labels. Two layers with the same name are both listed, each with its own entry in a breakdown.
 - `==` on layers compares values, contributors, unsets, breakdowns and withdrawals, and ignores the order of the keys. It also tells a set from a fallback that a value beneath could still stop.
 - An unset is recorded even if there was nothing beneath it to discard.

@@ -154,7 +154,7 @@ These hold for any rules, keys and names, and for any values whose `==` is true 
 - A stack's field has a value if a layer offers it a fallback and nothing unsets it afterward.
 - Short of an unset, `merge` keeps each item or counts it as removed: the items and the counts add up to the same total before and after.
 - A breakdown names just the field's contributors, in order, and is empty just when there's no value. A list's entries join up to the list, and a lone entry is the value. A combined field's entries, combined in order, give its value: that's true of a new layer, and `merge` and `merge_all` keep it true.
-- `Layer.of`, `merge`, `merge_all` and `breakdown` always finish. `Layer.of` and `breakdown` never panic, and nor do `merge` and `merge_all` where nothing is withdrawn. With withdrawals, a merge's only panic is the one that says that a count is too large.
+- `Layer.of`, `merge`, `merge_all` and `breakdown` always finish. `Layer.of` and `breakdown` never panic, and nor do `merge` and `merge_all` where nothing is withdrawn. With withdrawals, a merge only panics if a withdrawal that it carries out would get a count above the largest Int.
 
 **Where the proofs stop**
 - The laws compare merges that succeed. One grouping may fail where another doesn't.
@@ -164,12 +164,12 @@ These hold for any rules, keys and names, and for any values whose `==` is true 
 
 ## What's only tested or checked
 - Calling `value` on a list field, or `items` on any other, is caught at run time, by a panic. Tests cover both.
-- A merge checks each withdrawal's count, and panics if it would pass the largest Int, which would take centuries of removing items. That a smaller count never causes this panic is only tested.
+- A merge checks each withdrawal's count, and panics if it would pass the largest Int, which would take centuries of removing items. That `merge_all` doesn't count a withdrawal that it goes on to unset is only tested.
 - If `combine` would fail on several fields, tests show that a merge reports the first that it meets, going through each layer's keys in order. The proof allows any of them.
 - That `combine` isn't even called on a discarded value or a fallback that does nothing, where it might panic, is only tested.
 - If `combine` fails on the same values however they're grouped, tests show that merging a run ahead of time, where that succeeds, doesn't change whether the stack fails.
 - Values with an `equals` of their own, or that hold floats inside them, are only tested.
-- The text of each `Mistake` is only tested, and so is `==` on layers.
+- The text of each `Mistake` is only tested, and so is `==` on layers. test/readme.sh checks what this page's programs print.
 - So is speed. A script merges a million layers, and three layers of a million fields, and drops a fallback from a run of a million layers. It also makes 1,000 withdrawals from a list of 100,000 texts, which takes about half a second if one layer gave them, and two seconds if each came from its own.
 - That a list isn't searched for a withdrawal that the same call unsets is tested on generated changes. test/speed.stet also allows a second to withdraw and unset 100,000 texts, or to build a layer from three stretches of up to 100,000 appends, withdrawals or unsets.
 

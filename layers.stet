@@ -258,6 +258,13 @@ fn Ledger.apply<V: Equal + Owned + Copy, Name: Owned + Copy>(
   claim @withdrawals.size >= withdrawals.size
   claim identical(summary(self), withdrawn_from(summary(old self), withdrawals.map(tally_of)))
 
+  // A count only stops a merge if it would pass the largest Int.
+  claim before count_overflowed {
+    any tally in recounted(summary(old self).items, withdrawals.map(tally_of)) {
+      tally.removed > Int.max_value()
+    }
+  }
+
   proof no_withdrawals(summary(self))
   for at, withdrawal in withdrawals {
     // Only a list has withdrawals, so any other field is left as it was.
@@ -276,6 +283,7 @@ fn Ledger.apply<V: Equal + Owned + Copy, Name: Owned + Copy>(
       withdrawals[..at + 1].map(tally_of),
       withdrawals[..at].map(tally_of) + [tally_of(withdrawal)],
     )
+    proof recount_is_at(summary(old self).items, withdrawals.map(tally_of), at)
     removed = withdrawal.removed.checked_add(@remove(withdrawal.item)) else count_overflowed()
     @record(Withdrawal { ..withdrawal, removed })
   }

@@ -1,7 +1,7 @@
 // The laws that relate several merges. This file is only here for its proofs, and the package's
 // users can't import it.
 import ./layers {
-  Change, Contribution, FieldKey, Layer, Summary, Withdrawal, all_keys, count_overflowed,
+  Change, Contribution, FieldKey, Layer, Ledger, Summary, Withdrawal, all_keys, count_overflowed,
   first_mentions, items_in, items_left, joined, one_is_withdrawn, Share, Tally, items_left_join,
   items_left_twice, merge, merge_all, no_withdrawals, nothing_is_counted, overlaid, recounted,
   recounted_in_two_goes, recounted_in_two_parts, share_of, shares_left_join, shares_left_twice,
@@ -463,12 +463,14 @@ pub fn itemizing_always_ends<K: FieldKey, V: Equal + Owned + Copy, Name: Owned +
   layer.breakdown(key)
 }
 
+// A merge's one panic is only reached through `Ledger.apply`, whose own claim says when.
 pub fn merging_always_ends<K: FieldKey, V: Equal + Owned + Copy, Name: Owned + Copy, E>(
   take earlier: Layer<K, V, Name>,
   later: Layer<K, V, Name>,
   combine: pure fn(K, V, V) -> V fails E,
 ) -> Layer<K, V, Name> fails E {
   claim never panics except [count_overflowed]
+  claim never uses count_overflowed except [Ledger.apply, combine]
   claim terminates
 
   merge(earlier, later, combine)
@@ -479,6 +481,7 @@ pub fn stacking_always_ends<K: FieldKey, V: Equal + Owned + Copy, Name: Owned + 
   combine: pure fn(K, V, V) -> V fails E,
 ) -> Layer<K, V, Name> fails E {
   claim never panics except [count_overflowed]
+  claim never uses count_overflowed except [Ledger.apply, combine]
   claim terminates
 
   merge_all(stack, combine)

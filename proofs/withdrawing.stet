@@ -75,6 +75,20 @@ proof fn one_more_withdrawal<V: Equal + Owned + Copy, Name: Owned + Copy>(
   shares_left_twice(field.breakdown, items_in(tallies), [tally.item])
 }
 
+proof fn recount_is_at<V: Equal + Owned + Copy, Name: Owned + Copy>(
+  items: [V],
+  tallies: [Tally<V, Name>],
+  at: Int,
+) {
+  require 0 <= at < tallies.size
+
+  spec reached = items_left(items, items_in(tallies[..at])).count(item => item == tallies[at].item)
+  claim recounted(items, tallies).size == tallies.size
+    and recounted(items, tallies)[at].removed == tallies[at].removed + reached
+
+  if at < tallies.size - 1 { recount_is_at(items, tallies[..tallies.size - 1], at) }
+}
+
 internal proof fn nothing_is_counted<V: Equal + Owned + Copy, Name: Owned + Copy>(
   tallies: [Tally<V, Name>],
 ) {
