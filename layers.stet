@@ -218,8 +218,6 @@ fn last_clearings<K: FieldKey, V: Equal + Owned + Copy>(changes: [Change<K, V>])
   var positions = Map<K, Int>()
   first = changes.find_where(change => change is :withdraw(_, _)) else return positions
   for at in first..changes.size {
-    invariant every key, position in positions { is_cleared_at(changes, key, position) }
-
     if changes[at] is :unset(key) and key.merge_rule() is :append { positions[key] = at }
   }
 

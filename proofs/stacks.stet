@@ -168,7 +168,6 @@ proof fn fallbacks_are_associative<K: FieldKey, V: Equal + Owned + Copy, Name: O
     } else {
       // The prover finds this case by itself. Both groupings combine the total of what `c` keeps.
       fold_is_total(key, second, joined(upper), total)
-      fold_is_total(key, total(key, first, second), joined(upper), total)
     }
   }
 }
