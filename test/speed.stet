@@ -4,6 +4,7 @@ import tasks
 
 const size = 100_000
 
+// Only fees is used, but the prover's search runs out on a key with just one case.
 table Term | rule: Rule {
   fees     | :append
   price    | :replace
