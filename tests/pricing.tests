@@ -1,47 +1,6 @@
-// Worked examples of breakdowns, withdrawals and fallbacks, each tried in every grouping of its
-// layers.
-import layers { Change, Contribution, Field, FieldKey, Layer, Rule, Withdrawal, merge, merge_all }
-
-table Term | rule: Rule {
-  fees     | :append
-  taxes    | :append
-  price    | :replace
-  discount | :combine
-}
-
-Term is FieldKey {
-  fn merge_rule(self) -> Rule { @rule }
-}
-
-type Terms = Layer<Term, Int, Text>
-
-fn add(_key: Term, earlier: Int, later: Int) -> Int { earlier + later }
-
-// Merges a stack, and expects the same layer whichever neighbors are merged first.
-fn resolve(stack: [Terms]) -> Terms {
-  whole = merge_all(stack, add)
-  var rest = copy stack
-  while rest.size > 1 {
-    at = each(0..rest.size - 1)
-    later = rest.remove(at + 1)
-    rest[at] = merge(rest[at], later, add)
-    expect merge_all(rest, add) == whole
-  }
-
-  whole
-}
-
-fn gave(layer: Text, value: Int) -> Contribution<Int, Text> {
-  Contribution { layer, value: :single(value) }
-}
-
-fn gave_items(layer: Text, items: List<Int>) -> Contribution<Int, Text> {
-  Contribution { layer, value: :list(items) }
-}
-
-fn withdrew(layer: Text, item: Int, removed: Int) -> Withdrawal<Int, Text> {
-  Withdrawal { item, layer, removed }
-}
+// Worked examples of breakdowns and withdrawals.
+import layers { Change, Field, Layer, merge, merge_all }
+import ./helpers/pricing { Term, Terms, add, gave, gave_items, resolve, withdrew }
 
 test "a replaced field is itemized by its winner, and a combined one by each layer's own value" {
   terms = resolve([
@@ -67,12 +26,6 @@ test "a list has one entry for each layer, even where two share a name" {
 
   expect terms.breakdown(:fees)
     == [gave_items("file", [1, 2]), gave_items("file", []), gave_items("file", [3])]
-}
-
-test "layers that differ only in a breakdown aren't equal" {
-  one = resolve([Terms.of("a", [:set(:discount, 1)]), Terms.of("b", [:set(:discount, 2)])])
-  other = resolve([Terms.of("a", [:set(:discount, 2)]), Terms.of("b", [:set(:discount, 1)])])
-  expect one.field(:discount) == other.field(:discount) and one != other
 }
 
 test "a withdrawal removes every equal item beneath it, and the rest keep their sources" {
@@ -200,12 +153,6 @@ test "of layers with the same name, only the one that's emptied is dropped" {
   expect terms.withdrawals(:fees) == [withdrew("flags", 1, 2)]
 }
 
-test "only a list can be withdrawn from, and the first mistake is still the one reported" {
-  expect Terms.of("customer", [:withdraw(:price, 900)]) fails :needs_list(:price)
-  expect Terms.of("customer", [:withdraw(:discount, 5)]) fails :needs_list(:discount)
-  expect Terms.of("customer", [:set(:fees, 1), :withdraw(:price, 900)]) fails :needs_append(:fees)
-}
-
 test "a layer that withdraws all its own items isn't a contributor, even with an empty list" {
   var changes: List<Change<Term, Int>> = [:append(:fees, [50]), :withdraw(:fees, 50)]
   changes.insert(each(0..=2), :append(:fees, []))
@@ -223,13 +170,6 @@ test "a layer that gives only an empty list is a contributor, whatever it withdr
   ])
 
   expect terms.items(:fees) is some([]) and terms.contributors(:fees) == ["customer"]
-}
-
-test "layers that differ only in a withdrawal aren't equal" {
-  waiver = Terms.of("customer", [:withdraw(:fees, 50)])
-  expect waiver != Terms.of("customer", [:withdraw(:fees, 7)])
-  expect waiver != Terms.of("regional", [:withdraw(:fees, 50)])
-  expect waiver != Terms.of("customer", [:append(:fees, [50]), :withdraw(:fees, 50)])
 }
 
 fn keep_later(_key: Term, _earlier: F64, later: F64) -> F64 { later }
@@ -265,108 +205,4 @@ test "so do values whose type says when two are equal" {
   ])
 
   expect terms.items(:fees) is some([kept]) and kept.code == "wrap"
-}
-
-test "a fallback is only used if there's no value beneath it" {
-  partner = Terms.of("partner", [:fallback(:price, 700)])
-  terms = resolve([Terms.of("standard", [:set(:price, 900)]), partner])
-  expect terms.value(:price) == 900 and terms.breakdown(:price) == [gave("standard", 900)]
-
-  alone = resolve([partner])
-  expect alone.value(:price) == 700 and alone.breakdown(:price) == [gave("partner", 700)]
-}
-
-test "the first fallback wins, until a later layer sets the field" {
-  offers = [
-    Terms.of("partner", [:fallback(:price, 700)]),
-    Terms.of("promo", [:fallback(:price, 600)]),
-  ]
-  terms = resolve(offers)
-  expect terms.value(:price) == 700 and terms.contributors(:price) == ["partner"]
-
-  agreed = resolve(offers + [Terms.of("customer", [:set(:price, 650)])])
-  expect agreed.value(:price) == 650 and agreed.contributors(:price) == ["customer"]
-}
-
-test "even a 0 stops a fallback" {
-  terms = resolve([
-    Terms.of("standard", [:set(:discount, 0)]),
-    Terms.of("partner", [:fallback(:discount, 5)]),
-  ])
-
-  expect terms.value(:discount) == 0 and terms.breakdown(:discount) == [gave("standard", 0)]
-}
-
-test "later layers combine with a fallback, and their values stay if it's dropped" {
-  stack = [
-    Terms.of("partner", [:fallback(:discount, 5)]),
-    Terms.of("customer", [:set(:discount, 10)]),
-  ]
-
-  terms = resolve(stack)
-  expect terms.value(:discount) == 15
-  expect terms.breakdown(:discount) == [gave("partner", 5), gave("customer", 10)]
-
-  based = resolve([Terms.of("standard", [:set(:discount, 3)])] + stack)
-  expect based.value(:discount) == 13
-  expect based.breakdown(:discount) == [gave("standard", 3), gave("customer", 10)]
-}
-
-test "a fallback above an unset is used, and one beneath it is discarded" {
-  partner = Terms.of("partner", [:fallback(:price, 700)])
-  terms = resolve([
-    Terms.of("standard", [:set(:price, 900)]),
-    Terms.of("regional", [:unset(:price)]),
-    partner,
-  ])
-
-  expect terms.field(:price)
-    == Field { value: :single(700), contributors: ["partner"], unset_by: "regional" }
-
-  cleared = resolve([partner, Terms.of("customer", [:unset(:price)])])
-  expect cleared.field(:price) == Field { unset_by: "customer" }
-}
-
-test "a fallback looks at the earlier changes of its own layer" {
-  set = Terms.of("partner", [:set(:price, 900)])
-  expect set.breakdown(:price) == [gave("partner", 900)]
-  expect Terms.of("partner", [:set(:price, 900), :fallback(:price, 700)]) == set
-  expect Terms.of("partner", [:fallback(:price, 700), :set(:price, 900)]) == set
-
-  twice = Terms.of("partner", [:fallback(:price, 700), :fallback(:price, 600)])
-  expect twice.value(:price) == 700 and twice.contributors(:price) == ["partner"]
-  expect resolve([Terms.of("standard", [:set(:price, 1)]), twice]).value(:price) == 1
-}
-
-test "a fallback is refused wherever a set would be" {
-  expect Terms.of("partner", [:fallback(:fees, 50)]) fails :needs_append(:fees)
-
-  (set, offer) = (Change<Term, Int>.set(:discount, 10), Change<Term, Int>.fallback(:discount, 5))
-  expect Terms.of("partner", [set, offer]) fails :set_twice(:discount)
-  expect Terms.of("partner", [offer, set]) fails :set_twice(:discount)
-  expect Terms.of("partner", [offer, offer]) fails :set_twice(:discount)
-  expect Terms.of("partner", [set, :unset(:discount), offer]).value(:discount) == 5
-}
-
-test "a fallback equals a set only if nothing could stop it" {
-  (set, offer) = (Change<Term, Int>.set(:price, 700), Change<Term, Int>.fallback(:price, 700))
-  expect Terms.of("partner", [offer]) != Terms.of("partner", [set])
-  expect Terms.of("partner", [:unset(:price), offer]) == Terms.of("partner", [:unset(:price), set])
-}
-
-// Adding the last two by themselves would overflow.
-test "a fallback that's used is combined just as a set would be" {
-  terms = merge_all(
-    [
-      Terms.of("partner", [:fallback(:discount, -5)]),
-      Terms.of("regional", [:set(:discount, Int.max_value())]),
-      Terms.of("customer", [:set(:discount, 3)]),
-    ],
-    add,
-  )
-
-  expect terms.value(:discount) == Int.max_value() - 2
-
-  based = merge(Terms.of("standard", [:set(:discount, -4)]), terms, add)
-  expect based.value(:discount) == Int.max_value() - 1
 }
