@@ -173,4 +173,4 @@ These hold for any rules, keys and names, and for any values whose `==` is true 
 - So is speed. A script merges a million layers, and three layers of a million fields, and drops a fallback from a run of a million layers. It also makes 1,000 withdrawals from a list of 100,000 texts, which takes about half a second if one layer gave them, and two seconds if each came from its own.
 - That a list isn't searched for a withdrawal that the same call unsets is tested on generated changes. test/speed.stet also allows a second to withdraw and unset 100,000 texts, or to build a layer from three stretches of up to 100,000 appends, withdrawals or unsets.
 
-tests/model.tests also compares stacks, groupings and failures with a slow model, and tests/withdrawals.tests compares withdrawals and their counts with another. Both are written separately from the claims.
+tests/stack_model.tests also compares stacks, groupings and failures with a slow model, and tests/list_model.tests compares withdrawals and their counts with another. Both are written separately from the claims.

@@ -1,212 +1,107 @@
-// Compares list fields with a slow model that's written from the rules on withdrawing. The model
-// never merges or removes anything. It asks of each item which withdrawal is the first to reach it.
-import layers { Change, Contribution, Field, FieldKey, Layer, Rule, Withdrawal, merge, merge_all }
+// What a withdrawal removes, and what it counts.
+import layers { Change, Field, merge }
+import ./helpers/pricing { Term, Terms, add, gave_items, resolve, withdrew }
 
-type Key = toppings | sauces
+test "a withdrawal removes every equal item beneath it, and the rest keep their sources" {
+  terms = resolve([
+    Terms.of("standard", [:append(:fees, [50, 7, 50])]),
+    Terms.of("regional", [:append(:fees, [20, 50])]),
+    Terms.of("customer", [:withdraw(:fees, 50)]),
+  ])
 
-Key is FieldKey {
-  fn merge_rule(self) -> Rule { :append }
+  expect terms.items(:fees) == [7, 20] and terms.contributors(:fees) == ["standard", "regional"]
+  expect terms.breakdown(:fees) == [gave_items("standard", [7]), gave_items("regional", [20])]
+  expect terms.withdrawals(:fees) == [withdrew("customer", 50, 3)]
+  expect terms.unset_by(:fees) is none
 }
 
-// There are few items, so that withdrawals often find them.
-type Item = red | green | blue
-type Changes = List<Change<Key, Item>>
-type Lists = Layer<Key, Item, Int>
+test "an item that's appended afterward stays, and a merged run goes on withdrawing" {
+  standard = Terms.of("standard", [:append(:fees, [50, 7])])
+  regional = Terms.of("regional", [:withdraw(:fees, 50), :withdraw(:fees, 9)])
+  customer = Terms.of("customer", [:append(:fees, [50, 9])])
 
-fn never_combined(_key: Key, _earlier: Item, _later: Item) -> Item { panic("a list was combined") }
+  terms = resolve([standard, regional, customer])
+  expect terms.items(:fees) == [7, 50, 9]
+  expect terms.breakdown(:fees) == [gave_items("standard", [7]), gave_items("customer", [50, 9])]
+  expect terms.withdrawals(:fees) == [withdrew("regional", 50, 1), withdrew("regional", 9, 0)]
 
-// Neighbors share a name, so that nothing can depend on telling names apart.
-fn name_at(position: Int) -> Int { position / 2 }
-
-fn build(plans: [Changes]) -> List<Lists> {
-  List.filled_by(plans.size, position => Lists.of(name_at(position), plans[position]))
+  run = merge(regional, customer, add)
+  expect run.items(:fees) == [50, 9]
+  expect run.withdrawals(:fees) == [withdrew("regional", 50, 0), withdrew("regional", 9, 0)]
+  expect merge(standard, run, add) == terms
 }
 
-// A change, and the position of the layer that made it.
-data Event { position: Int, change: Change<Key, Item> }
+test "a large count goes on growing when its run is stacked" {
+  many = List.filled(100_000, 50)
+  standard = Terms.of("standard", [:append(:fees, many), :append(:fees, [7])])
+  regional = Terms.of("regional", [:append(:fees, many)])
+  customer = Terms.of("customer", [:withdraw(:fees, 50)])
 
-fn history(plans: [Changes], key: Key) -> List<Event> {
-  var events = List<Event>()
-  for position, changes in plans {
-    for change in changes {
-      if change is :append(changed, _) | :withdraw(changed, _) | :unset(changed)
-          and changed == key {
-        events.push(Event { position, change })
-      }
-    }
-  }
+  terms = resolve([standard, regional, customer])
+  expect terms.items(:fees) == [7] and terms.contributors(:fees) == ["standard"]
+  expect terms.withdrawals(:fees) == [withdrew("customer", 50, 200_000)]
 
-  events
+  run = merge(regional, customer, add)
+  expect run.withdrawals(:fees) == [withdrew("customer", 50, 100_000)]
+  expect merge(standard, run, add) == terms
 }
 
-// The first event after the one at `appended_at` that withdraws the item.
-fn remover(events: [Event], appended_at: Int, item: Item) -> Int? {
-  for at in appended_at + 1..events.size {
-    if events[at].change is :withdraw(_, withdrawn) and withdrawn == item { return at }
-  }
+test "a list that loses every item has no value, unless some layer gave an empty one" {
+  stack = [
+    Terms.of("standard", [:append(:fees, [50])]),
+    Terms.of("regional", [:withdraw(:fees, 50)]),
+    Terms.of("customer", [:withdraw(:fees, 50)]),
+  ]
 
-  none
+  terms = resolve(stack)
+  expect terms.field(:fees) == Field {} and terms.items(:fees) is none
+  expect terms.breakdown(:fees).is_empty() and terms.keys() == [:fees]
+  expect terms.withdrawals(:fees) == [withdrew("regional", 50, 1), withdrew("customer", 50, 0)]
+
+  based = resolve([Terms.of("base", [:append(:fees, [])])] + stack)
+  expect based.items(:fees) is some([]) and based.breakdown(:fees) == [gave_items("base", [])]
 }
 
-// What a layer has left, or none if it isn't a contributor.
-fn items_left(events: [Event], position: Int) -> List<Item>? {
-  var has_appended = false, given = 0, left = List<Item>()
-  for at, event in events {
-    if event.position == position and event.change is :append(_, items) {
-      has_appended = true
-      given += items.size
-      left.append(items.filter(item => remover(events, at, item) is none))
-    }
-  }
+test "a withdrawal reaches the earlier changes of its own layer" {
+  standard = Terms.of("standard", [:append(:fees, [50, 7])])
+  customer =
+    Terms.of("customer", [:append(:fees, [50, 3]), :withdraw(:fees, 50), :append(:fees, [50])])
 
-  if has_appended and (given == 0 or left.size > 0) { left } else { none }
+  terms = resolve([standard, customer])
+  expect terms.items(:fees) == [7, 3, 50]
+  expect terms.breakdown(:fees) == [gave_items("standard", [7]), gave_items("customer", [3, 50])]
+  expect terms.withdrawals(:fees) == [withdrew("customer", 50, 2)]
+  expect customer.withdrawals(:fees) == [withdrew("customer", 50, 1)]
 }
 
-fn expected_withdrawals(events: [Event]) -> List<Withdrawal<Item, Int>> {
-  var withdrawals = List<Withdrawal<Item, Int>>()
-  for at, event in events {
-    :withdraw(_, item) = event.change else continue
-    var removed = 0
-    for appended_at, other in events {
-      :append(_, items) = other.change else continue
-      removed += items.count(given => remover(events, appended_at, given) == at)
-    }
+test "of layers with the same name, only the one that's emptied is dropped" {
+  terms = resolve([
+    Terms.of("file", [:append(:fees, [1])]),
+    Terms.of("file", [:append(:fees, [2])]),
+    Terms.of("file", [:append(:fees, [1, 3])]),
+    Terms.of("flags", [:withdraw(:fees, 1)]),
+  ])
 
-    withdrawals.push(Withdrawal { item, layer: name_at(event.position), removed })
-  }
-
-  withdrawals
+  expect terms.items(:fees) == [2, 3] and terms.contributors(:fees) == ["file", "file"]
+  expect terms.breakdown(:fees) == [gave_items("file", [2]), gave_items("file", [3])]
+  expect terms.withdrawals(:fees) == [withdrew("flags", 1, 2)]
 }
 
-fn expect_model(merged: Lists, plans: [Changes]) {
-  for key in Key.all {
-    all_events = history(plans, key)
-    unset_at = all_events.find_last_where(event => event.change is :unset(_))
-    events = all_events[(unset_at else -1) + 1..]
+test "a layer that withdraws all its own items isn't a contributor, even with an empty list" {
+  var changes: List<Change<Term, Int>> = [:append(:fees, [50]), :withdraw(:fees, 50)]
+  changes.insert(each(0..=2), :append(:fees, []))
+  expect Terms.of("customer", changes).field(:fees) == Field {}
 
-    var breakdown = List<Contribution<Item, Int>>(), items = List<Item>()
-    for position in 0..plans.size {
-      left = items_left(events, position) else continue
-      breakdown.push(Contribution { layer: name_at(position), value: :list(left) })
-      items.append(left)
-    }
-
-    field = Field<Item, Int> {
-      value: if breakdown.is_empty() { none } else { :list(items) },
-      contributors: breakdown.map(entry => entry.layer),
-      unset_by: unset_at.map(at => name_at(all_events[at].position)),
-    }
-
-    expect merged.field(key) == if all_events.is_empty() { none } else { some(field) }
-    expect merged.breakdown(key) == breakdown
-    expect merged.withdrawals(key) == expected_withdrawals(events)
-  }
+  // An unset starts it afresh.
+  afresh = Terms.of("customer", changes + [:unset(:fees), :append(:fees, [])])
+  expect afresh.breakdown(:fees) == [gave_items("customer", [])]
 }
 
-// Generated changes would unset too often to build up a list, and would include mistakes.
-type Step =
-  | add(Key, Item)
-  | add_two(Item, Item)
-  | add_none
-  | withdraw(Key, Item)
-  | waive(Item)
-  | unset
+test "a layer that gives only an empty list is a contributor, whatever it withdraws" {
+  terms = resolve([
+    Terms.of("standard", [:append(:fees, [50])]),
+    Terms.of("customer", [:withdraw(:fees, 50), :append(:fees, []), :withdraw(:fees, 50)]),
+  ])
 
-type Steps = List<Step> where it.size <= 6
-
-fn change_for(step: Step) -> Change<Key, Item> {
-  match step {
-    :add(key, item) => :append(key, [item])
-    :add_two(first, second) => :append(:toppings, [first, second])
-    :add_none => :append(:toppings, [])
-    :withdraw(key, item) => :withdraw(key, item)
-    :waive(item) => :withdraw(:toppings, item)
-    :unset => :unset(:toppings)
-  }
-}
-
-test "a stack agrees with the model, whichever neighbors are merged first" (
-  layers: List<Steps>,
-  picks: List<u8>,
-) {
-  plans = layers.map(steps => steps.map(change_for))
-  var stack = build(plans)
-  expect_model(merge_all(stack, never_combined), plans)
-
-  for pick in picks {
-    if stack.size < 2 { break }
-    at = Int(pick) % (stack.size - 1)
-    later = stack.remove(at + 1)
-    stack[at] = merge(stack[at], later, never_combined)
-  }
-
-  expect_model(merge_all(stack, never_combined), plans)
-}
-
-const choices: List<Change<Key, Item>> = [
-  :append(:toppings, []),
-  :append(:toppings, [:red]),
-  :append(:toppings, [:green, :red]),
-  :withdraw(:toppings, :red),
-  :withdraw(:toppings, :green),
-  :unset(:toppings),
-]
-
-test "every history of four changes agrees, however it's cut into layers and runs" {
-  changes = List.filled_by(4, _ => choices[each(0..choices.size)])
-  for cuts in 0..8 {
-    var plans: List<Changes> = [[changes[0]]]
-    for at in 1..4 {
-      if ((cuts >> (at - 1)) & 1) == 1 { plans.push([]) }
-      plans[plans.size - 1].push(changes[at])
-    }
-
-    stack = build(plans)
-    for start in 0..stack.size {
-      for end in start + 1..=stack.size {
-        run = merge_all(stack[start..end], never_combined)
-        expect_model(merge_all(stack[..start] + [run] + stack[end..], never_combined), plans)
-      }
-    }
-  }
-}
-
-// An item that shows whether a list was searched for it.
-type Watched { item: Item, is_cleared: Bool = false }
-
-Watched is Equal {
-  fn equals(self, other: Watched) -> Bool {
-    if @is_cleared or other.is_cleared { panic("a withdrawal that's unset searched its list") }
-    @item == other.item
-  }
-}
-
-// Marks each withdrawal whose list is unset by a later change.
-fn watched(changes: Changes) -> List<Change<Key, Watched>> {
-  List.filled_by(changes.size, at => match changes[at] {
-    :append(key, items) => Change<Key, Watched>.append(key, items.map(item => Watched { item }))
-    :withdraw(key, item) =>
-      :withdraw(key, Watched { item, is_cleared: changes[at..].has(:unset(key)) })
-    :unset(key) => :unset(key)
-    else => panic("a step only appends, withdraws or unsets")
-  })
-}
-
-test "a merge only searches a list for the withdrawals that stay on record" (steps: List<Step>) {
-  changes = steps.map(change_for)
-  stack = watched(changes).map(change => Layer.of(0, [change]))
-  expect_counts(merge_all(stack, (_key, _earlier, later) => later), changes)
-}
-
-test "building a layer only searches for those too" (steps: List<Step>) {
-  changes = steps.map(change_for)
-  expect_counts(Layer.of(0, watched(changes)), changes)
-}
-
-fn expect_counts(layer: Layer<Key, Watched, Int>, changes: Changes) {
-  unwatched = Lists.of(0, changes)
-  for key in Key.all {
-    expect layer.withdrawals(key).map(made => made.removed)
-      == unwatched.withdrawals(key).map(made => made.removed)
-  }
+  expect terms.items(:fees) is some([]) and terms.contributors(:fees) == ["customer"]
 }
