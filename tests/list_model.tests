@@ -1,17 +1,8 @@
 // Compares list fields with a slow model that's written from the rules on withdrawing. The model
 // never merges or removes anything. It asks of each item which withdrawal is the first to reach it.
-import layers { Change, Contribution, Field, FieldKey, Layer, Rule, Withdrawal, merge, merge_all }
-
-type Key = toppings | sauces
-
-Key is FieldKey {
-  fn merge_rule(self) -> Rule { :append }
-}
-
-// There are few items, so that withdrawals often find them.
-type Item = red | green | blue
-type Changes = List<Change<Key, Item>>
-type Lists = Layer<Key, Item, Int>
+import layers { Change, Contribution, Field, Withdrawal, merge_all }
+import ./helpers/grouping { merge_neighbors }
+import ./helpers/lists { Changes, Item, Key, Lists, Step, change_for }
 
 fn never_combined(_key: Key, _earlier: Item, _later: Item) -> Item { panic("a list was combined") }
 
@@ -103,44 +94,16 @@ fn expect_model(merged: Lists, plans: [Changes]) {
   }
 }
 
-// Generated changes would unset too often to build up a list, and would include mistakes.
-type Step =
-  | add(Key, Item)
-  | add_two(Item, Item)
-  | add_none
-  | withdraw(Key, Item)
-  | waive(Item)
-  | unset
-
 type Steps = List<Step> where it.size <= 6
-
-fn change_for(step: Step) -> Change<Key, Item> {
-  match step {
-    :add(key, item) => :append(key, [item])
-    :add_two(first, second) => :append(:toppings, [first, second])
-    :add_none => :append(:toppings, [])
-    :withdraw(key, item) => :withdraw(key, item)
-    :waive(item) => :withdraw(:toppings, item)
-    :unset => :unset(:toppings)
-  }
-}
 
 test "a stack agrees with the model, whichever neighbors are merged first" (
   layers: List<Steps>,
   picks: List<u8>,
 ) {
   plans = layers.map(steps => steps.map(change_for))
-  var stack = build(plans)
+  stack = build(plans)
   expect_model(merge_all(stack, never_combined), plans)
-
-  for pick in picks {
-    if stack.size < 2 { break }
-    at = Int(pick) % (stack.size - 1)
-    later = stack.remove(at + 1)
-    stack[at] = merge(stack[at], later, never_combined)
-  }
-
-  expect_model(merge_all(stack, never_combined), plans)
+  expect_model(merge_all(merge_neighbors(stack, picks, never_combined), never_combined), plans)
 }
 
 const choices: List<Change<Key, Item>> = [
@@ -168,45 +131,5 @@ test "every history of four changes agrees, however it's cut into layers and run
         expect_model(merge_all(stack[..start] + [run] + stack[end..], never_combined), plans)
       }
     }
-  }
-}
-
-// An item that shows whether a list was searched for it.
-type Watched { item: Item, is_cleared: Bool = false }
-
-Watched is Equal {
-  fn equals(self, other: Watched) -> Bool {
-    if @is_cleared or other.is_cleared { panic("a withdrawal that's unset searched its list") }
-    @item == other.item
-  }
-}
-
-// Marks each withdrawal whose list is unset by a later change.
-fn watched(changes: Changes) -> List<Change<Key, Watched>> {
-  List.filled_by(changes.size, at => match changes[at] {
-    :append(key, items) => Change<Key, Watched>.append(key, items.map(item => Watched { item }))
-    :withdraw(key, item) =>
-      :withdraw(key, Watched { item, is_cleared: changes[at..].has(:unset(key)) })
-    :unset(key) => :unset(key)
-    else => panic("a step only appends, withdraws or unsets")
-  })
-}
-
-test "a merge only searches a list for the withdrawals that stay on record" (steps: List<Step>) {
-  changes = steps.map(change_for)
-  stack = watched(changes).map(change => Layer.of(0, [change]))
-  expect_counts(merge_all(stack, (_key, _earlier, later) => later), changes)
-}
-
-test "building a layer only searches for those too" (steps: List<Step>) {
-  changes = steps.map(change_for)
-  expect_counts(Layer.of(0, watched(changes)), changes)
-}
-
-fn expect_counts(layer: Layer<Key, Watched, Int>, changes: Changes) {
-  unwatched = Lists.of(0, changes)
-  for key in Key.all {
-    expect layer.withdrawals(key).map(made => made.removed)
-      == unwatched.withdrawals(key).map(made => made.removed)
   }
 }

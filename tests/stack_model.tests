@@ -1,6 +1,7 @@
 // Compares the package, as a user sees it, with a slow model that's written from the spec. The
 // model never merges. It reads one field's history backward, and stops at what hides the rest.
 import layers { Change, Contribution, Field, FieldKey, Layer, Mistake, Rule, merge, merge_all }
+import ./helpers/grouping { merge_neighbors }
 
 // There are few keys, so that layers often overlap. Two are combined, each in its own way.
 table Key  | rule: Rule {
@@ -134,15 +135,7 @@ test "a stack agrees with the model" (plans: List<Plan>) {
 }
 
 test "it does so whichever neighbors are merged first" (plans: List<Plan>, picks: List<u8>) {
-  var stack = build(plans)
-  for pick in picks {
-    if stack.size < 2 { break }
-    at = Int(pick) % (stack.size - 1)
-    later = stack.remove(at + 1)
-    stack[at] = merge(stack[at], later, combine)
-  }
-
-  expect_model(merge_all(stack, combine), plans)
+  expect_model(merge_all(merge_neighbors(build(plans), picks, combine), combine), plans)
 }
 
 test "every history of four layers agrees, with any run merged ahead of time" {
