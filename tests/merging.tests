@@ -1,6 +1,6 @@
 // How each rule merges one layer over another.
 import layers { merge, merge_all }
-import ./helpers/pricing { Terms, add, gave, resolve }
+import ./helpers/pricing { Terms, add, gave, gave_items, resolve, withdrew }
 import ./helpers/settings { Setting, Settings, cleared, filled, join }
 
 test "each field follows its own rule" {
@@ -43,4 +43,30 @@ test "a layer that two runs share counts twice, so README.md says to stack it on
 
   once = resolve([base, customer])
   expect once.value(:discount) == 5 and once.items(:fees) is none
+}
+
+test "a layer can be merged with itself" {
+  customer =
+    Terms.of("customer", [:withdraw(:fees, 50), :append(:fees, [50, 7]), :fallback(:discount, 5)])
+
+  terms = merge(customer, customer, add)
+  expect terms == resolve([customer, customer])
+  expect terms.items(:fees) == [7, 50, 7]
+  expect terms.breakdown(:fees) == [gave_items("customer", [7]), gave_items("customer", [50, 7])]
+  expect terms.withdrawals(:fees) == [withdrew("customer", 50, 0), withdrew("customer", 50, 1)]
+  expect terms.value(:discount) == 5 and terms.contributors(:discount) == ["customer"]
+}
+
+test "one run can be the base of two stacks, and neither changes it" {
+  base = resolve([
+    Terms.of("standard", [:append(:fees, [50, 7]), :set(:discount, 5)]),
+    Terms.of("regional", [:withdraw(:fees, 7)]),
+  ])
+
+  first = merge(base, Terms.of("first", [:withdraw(:fees, 50), :set(:discount, 10)]), add)
+  second = merge(base, Terms.of("second", [:unset(:discount), :append(:fees, [7])]), add)
+  expect first.items(:fees) is none and first.value(:discount) == 15
+  expect second.items(:fees) == [50, 7] and second.value(:discount) is none
+  expect base.items(:fees) == [50] and base.value(:discount) == 5
+  expect base.withdrawals(:fees) == [withdrew("regional", 7, 1)]
 }

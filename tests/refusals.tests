@@ -36,3 +36,21 @@ test "each mistake names its key, and says what's wrong" {
   expect "{Mistake.needs_list(Setting.color)}"
     == "color isn't a list, so nothing can be withdrawn from it"
 }
+
+fn refusal_of(changes: List<Change<Term, Int>>) -> Text? {
+  _ = Terms.of("customer", changes) catch mistake { return "{mistake}" }
+  none
+}
+
+test "an unset doesn't excuse a mistake before it" {
+  expect refusal_of([:withdraw(:price, 900), :unset(:price)])
+    == "price isn't a list, so nothing can be withdrawn from it"
+  expect refusal_of([:withdraw(:fees, 50), :set(:fees, 1), :unset(:fees)])
+    == "fees is a list, so it's appended to and can't be set"
+  expect refusal_of([
+    :withdraw(:fees, 50),
+    :set(:discount, 1),
+    :set(:discount, 2),
+    :unset(:discount),
+  ]) == "discount is combined, so one layer can give it only one value"
+}

@@ -52,3 +52,23 @@ test "a cleared list keeps its place among the keys, and other lists keep their 
   expect terms.items(:taxes) == [4] and terms.contributors(:taxes) == ["standard"]
   expect terms.withdrawals(:taxes) == [withdrew("customer", 3, 1)]
 }
+
+test "a layer that unsets a list twice keeps only what it did to it afterward" {
+  terms = Terms.of("customer", [
+    :append(:fees, [50, 7]),
+    :append(:taxes, [3, 4]),
+    :withdraw(:fees, 50),
+    :unset(:fees),
+    :append(:fees, [9]),
+    :withdraw(:fees, 9),
+    :withdraw(:taxes, 3),
+    :unset(:fees),
+    :append(:fees, [7, 7, 20]),
+    :withdraw(:fees, 7),
+  ])
+
+  expect terms.items(:fees) == [20] and terms.unset_by(:fees) == "customer"
+  expect terms.withdrawals(:fees) == [withdrew("customer", 7, 2)]
+  expect terms.items(:taxes) == [4] and terms.unset_by(:taxes) is none
+  expect terms.withdrawals(:taxes) == [withdrew("customer", 3, 1)]
+}
