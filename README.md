@@ -55,7 +55,7 @@ customer waived 50, which removed 1
 demo/main.stet is a longer program, whose values are of several kinds.
 
 ## Rules
-Your key type gives each field its rule, so layers can't disagree about it. It has to be a type that you declare, so wrap a Text in a `data` record, as under [Text keys](#text-keys). If the rules are only known at run time, put the rule in the key, as test/large.stet does, and make all your keys in one place. Two keys that differ only in their rule are separate fields, and unsetting one leaves the other.
+Your key type gives each field its rule, so layers can't disagree about it. It has to be a type that you declare, so wrap a Text in a `data` record, as under [Text keys](#text-keys). If the rules are only known at run time, put the rule in the key, as test/speed_of_large_merges.stet does, and make all your keys in one place. Two keys that differ only in their rule are separate fields, and unsetting one leaves the other.
 
 | Rule | A layer says | The merged field has | Its contributors are |
 |-|-|-|-|
@@ -171,6 +171,6 @@ These hold for any rules, keys and names, and for any values whose `==` is true 
 - Values with an `equals` of their own, or that hold floats inside them, are only tested.
 - The text of each `Mistake` is only tested, and so is `==` on layers. test/readme.sh checks what this page's programs print.
 - So is speed. A script merges a million layers, and three layers of a million fields, and drops a fallback from a run of a million layers. It also makes 1,000 withdrawals from a list of 100,000 texts, which takes about half a second if one layer gave them, and two seconds if each came from its own.
-- That a list isn't searched for a withdrawal that the same call unsets is tested on generated changes. test/speed.stet also allows a second to withdraw and unset 100,000 texts, or to build a layer from three stretches of up to 100,000 appends, withdrawals or unsets.
+- That a list isn't searched for a withdrawal that the same call unsets is tested on generated changes. test/speed_of_list_changes.stet also allows a second to withdraw and unset 100,000 texts, or to build a layer from three stretches of up to 100,000 appends, withdrawals or unsets.
 
 tests/stack_model.tests also compares stacks, groupings and failures with a slow model, and tests/list_model.tests compares withdrawals and their counts with another. Both are written separately from the claims.

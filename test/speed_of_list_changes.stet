@@ -1,8 +1,10 @@
-// Runs work that takes a moment if its cost is in proportion to its size, and many seconds if not.
-import layers { Change, Field, FieldKey, Layer, Mistake, Rule, Withdrawal, merge_all }
-import tasks
+// Times long stretches of appends, withdrawals and unsets on one list. Each case takes a moment if
+// its cost is in proportion to its size, and many seconds if not.
+import layers { Change, Field, FieldKey, Layer, Rule, Withdrawal, merge_all }
+import ./helpers/timing { expect_within }
 
 const size = 100_000
+const limit = 1s
 
 // Only fees is used, but the prover's search runs out on a key with just one case.
 table Term | rule: Rule {
@@ -20,18 +22,6 @@ type Changes = List<Change<Term, Text>>
 
 fn keep_later(_key: Term, _earlier: Text, later: Text) -> Text { later }
 
-// The limit is on CPU time, so a busy machine doesn't reach it.
-fn expect_quick(title: Str, is_right: fn() -> Bool fails Mistake<Term>) {
-  was_right = tasks.isolated(
-    limits: tasks.Limits { cpu: :total(1s) },
-    () => is_right(),
-  ) catch tasks.StopReport(report) {
-    panic("{title}: {report}")
-  }
-
-  if not was_right { panic("{title}: the answer is wrong") }
-}
-
 fn clears_withdrawn_list() {
   fees = List.filled_by(size, number => "fee{number}")
   waivers: Changes = fees.map(fee => :withdraw(:fees, fee))
@@ -42,7 +32,7 @@ fn clears_withdrawn_list() {
     Terms.of("waiver", [:withdraw(:fees, "fee1")]),
   ]
 
-  expect_quick("clearing a withdrawn list in one layer", () => {
+  expect_within(limit, "clearing a withdrawn list in one layer", () => {
     terms = Terms.of("reset", [:append(:fees, fees)] + waivers + [:unset(:fees)])
     terms == above[0]
   })
@@ -50,13 +40,13 @@ fn clears_withdrawn_list() {
   for per_layer in [size, 1] {
     beneath = [standard] + waivers.chunks(per_layer).map(changes => Terms.of("customer", changes))
     cleared = beneath + above[..1]
-    expect_quick("clearing a withdrawn list", () => {
+    expect_within(limit, "clearing a withdrawn list", () => {
       terms = merge_all(cleared, keep_later)
       terms.field(:fees) == Field { unset_by: "reset" } and terms.withdrawals(:fees).is_empty()
     })
 
     for refilled in [beneath + above, beneath + [merge_all(above, keep_later)]] {
-      expect_quick("refilling a cleared list", () => {
+      expect_within(limit, "refilling a cleared list", () => {
         terms = merge_all(refilled, keep_later)
         terms.field(:fees)
             == Field { value: :list(["fee2"]), contributors: ["promo"], unset_by: "reset" }
@@ -71,18 +61,18 @@ fn appends_after_stale_withdrawals() {
   empty: Changes = List.filled(size, :append(:fees, []))
   emptied = stale + [:append(:fees, ["50"]), :withdraw(:fees, "50")] + empty
 
-  expect_quick("appending nothing to an emptied list", () => {
+  expect_within(limit, "appending nothing to an emptied list", () => {
     terms = Terms.of("customer", emptied)
     terms.field(:fees) == Field {}
       and terms.withdrawals(:fees).map(made => made.removed) == List.filled(size, 0) + [1]
   })
 
-  expect_quick("refilling an emptied list", () => {
+  expect_within(limit, "refilling an emptied list", () => {
     terms = Terms.of("customer", emptied + [:append(:fees, ["7"])])
     terms.field(:fees) == Field { value: :list(["7"]), contributors: ["customer"] }
   })
 
-  expect_quick("giving only an empty list", () => {
+  expect_within(limit, "giving only an empty list", () => {
     terms = Terms.of("customer", stale + empty)
     terms.field(:fees) == Field { value: :list([]), contributors: ["customer"] }
   })
@@ -115,7 +105,7 @@ fn builds_any_three_stretches() {
       for third in Stretch.all {
         stretches = [first, second, third]
         if may_be_slow(stretches) { continue }
-        expect_quick("building {stretches}", () => {
+        expect_within(limit, "building {stretches}", () => {
           Terms.of("customer", stretches.flat_map(changes_in)).keys() == [:fees]
         })
       }

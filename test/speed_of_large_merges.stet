@@ -1,9 +1,10 @@
-// Merges a very deep stack and a very wide one. If a merge copied the lists or the fields beneath
-// it, the deep one would take hours. Then drops a fallback from beneath a deep run, and withdraws
-// many items from a long list.
+// Times merges of very deep and very wide stacks. Each case takes a few seconds at most. If a merge
+// copied the lists or the fields beneath it, a deep one would take hours.
 import layers { Change, FieldKey, Layer, Rule, merge, merge_all }
+import ./helpers/timing { expect_within }
 
 const size = 1_000_000
+const limit = 30s
 
 data Numbered { number: Int, rule: Rule }
 
@@ -87,9 +88,9 @@ fn withdraws_from_long_list(items_per_layer: Int) -> Bool {
 }
 
 fn main() {
-  if not merges_deep_stack() { panic("the deep stack was merged wrongly") }
-  if not merges_wide_stack() { panic("the wide stack was merged wrongly") }
-  if not drops_fallback_from_deep_run() { panic("dropping a fallback went wrong") }
-  if not withdraws_from_long_list(item_count) { panic("withdrawing from one layer went wrong") }
-  if not withdraws_from_long_list(1) { panic("withdrawing from many layers went wrong") }
+  expect_within(limit, "merging a deep stack", merges_deep_stack)
+  expect_within(limit, "merging a wide stack", merges_wide_stack)
+  expect_within(limit, "dropping a fallback", drops_fallback_from_deep_run)
+  expect_within(limit, "withdrawing from one layer", () => withdraws_from_long_list(item_count))
+  expect_within(limit, "withdrawing from many layers", () => withdraws_from_long_list(1))
 }
