@@ -3,6 +3,7 @@
 
 pub module
 
+part specs/summary, specs/building, specs/withdrawing, specs/merging, specs/stacking
 part proofs/building, proofs/ledger, proofs/merge_all, proofs/withdrawing
 
 // What a later layer's value does to an earlier one's. Any field can be unset, whatever its rule.
@@ -802,598 +803,4 @@ fn combine_onto<K: FieldKey, V: Equal + Owned + Copy, E>(
 
     value = combine(key, value, own)
   }
-}
-
-// The claims above are written in terms of these definitions, which are never compiled.
-
-// A layer only has a ledger for a field that it gives a value, unsets or withdraws from.
-spec fn is_sound<V: Equal + Owned + Copy, Name: Owned + Copy>(
-  rule: Rule,
-  ledger: Ledger<V, Name>,
-) -> Bool {
-  is_balanced(rule, ledger)
-    and (ledger.field.value is not none
-      or ledger.field.unset_by is not none
-      or ledger.withdrawals.size > 0)
-}
-
-// A field has the kind of value that its rule calls for, and has contributors just if it has a
-// value. Each has its part of that value. Only a list has withdrawals, and only a single value with
-// no unset beneath it has a fallback. `has_removed` is never out of date, so it can't affect `==`.
-spec fn is_balanced<V: Equal + Owned + Copy, Name: Owned + Copy>(
-  rule: Rule,
-  ledger: Ledger<V, Name>,
-) -> Bool {
-  count = ledger.field.contributors.size
-  (rule is :append or ledger.withdrawals.size == 0)
-    and ledger.has_removed == ledger.withdrawals.any(withdrawal => withdrawal.removed > 0)
-    and (not ledger.has_fallback
-      or (rule is not :append and count > 0 and ledger.field.unset_by is none))
-    and (count > 0) == (ledger.field.value is not none)
-    and ledger.sizes.size == (if rule is :append { count } else { 0 })
-    and ledger.values.size == (if rule is :append { 0 } else { count })
-    and match ledger.field.value {
-      none => true
-      some(:list(items)) => rule is :append and ledger.sizes.sum() == items.size
-      some(:single(value)) => (rule is :combine and count > 1)
-        or (rule is not :append and identical(ledger.values, [value]))
-    }
-}
-
-// An entry of a breakdown, in a form that proofs can build.
-internal spec data Share<V, Name> { layer: Name, values: [V] }
-
-internal spec fn share_of<V: Equal + Owned + Copy, Name: Owned + Copy>(
-  entry: Contribution<V, Name>,
-) -> Share<V, Name> {
-  match entry.value {
-    :single(value) => Share { layer: entry.layer, values: [value] }
-    :list(items) => Share { layer: entry.layer, values: items }
-  }
-}
-
-// A field's breakdown.
-spec fn shares_in<V: Equal + Owned + Copy, Name: Owned + Copy>(
-  ledger: Ledger<V, Name>,
-) -> [Share<V, Name>] {
-  if ledger.field.value is some(:list(items)) {
-    split(ledger.field.contributors, ledger.sizes, items)
-  } else {
-    paired(ledger.field.contributors, ledger.values)
-  }
-}
-
-// Cuts the items into pieces of the given sizes, one for each name.
-spec fn split<V: Equal + Owned + Copy, Name: Owned + Copy>(
-  names: [Name],
-  sizes: [Size],
-  items: [V],
-) -> [Share<V, Name>] {
-  layer = names.last() else return []
-  size = sizes.last() else return []
-  cut = max(items.size - size, 0)
-  split(names[..names.size - 1], sizes[..sizes.size - 1], items[..cut])
-    + [Share { layer, values: items[cut..] }]
-}
-
-spec fn paired<V: Equal + Owned + Copy, Name: Owned + Copy>(
-  names: [Name],
-  values: [V],
-) -> [Share<V, Name>] {
-  layer = names.last() else return []
-  value = values.last() else return []
-  paired(names[..names.size - 1], values[..values.size - 1]) + [Share { layer, values: [value] }]
-}
-
-internal spec fn names_in<V: Equal + Owned + Copy, Name: Owned + Copy>(
-  shares: [Share<V, Name>],
-) -> [Name] {
-  shares.map(share => share.layer)
-}
-
-internal spec fn joined<V: Equal + Owned + Copy, Name: Owned + Copy>(
-  shares: [Share<V, Name>],
-) -> [V] {
-  shares.flat_map(share => share.values)
-}
-
-// The items that equal none of those that were withdrawn, in their order.
-internal spec fn items_left<V: Equal + Owned + Copy>(items: [V], withdrawn: [V]) -> [V] {
-  items.filter(item => not withdrawn.any(other => item == other))
-}
-
-// What each contributor has left, leaving out those that gave items and have none.
-internal spec fn shares_left<V: Equal + Owned + Copy, Name: Owned + Copy>(
-  shares: [Share<V, Name>],
-  withdrawn: [V],
-) -> [Share<V, Name>] {
-  last = shares.last() else return []
-  before = shares_left(shares[..shares.size - 1], withdrawn)
-  left = items_left(last.values, withdrawn)
-  if last.values.size > 0 and left.size == 0 { return before }
-  before + [Share { layer: last.layer, values: left }]
-}
-
-// The values that a field holds, whether it has none, one or a list.
-spec fn values_in<V: Equal + Owned + Copy, Name: Owned + Copy>(field: Field<V, Name>?) -> [V] {
-  match field?.value {
-    none => []
-    some(:single(value)) => [value]
-    some(:list(items)) => items
-  }
-}
-
-spec fn key_of<K: FieldKey, V: Equal + Owned + Copy>(change: Change<K, V>) -> K {
-  match change {
-    :set(key, _) | :append(key, _) | :unset(key) | :withdraw(key, _) | :fallback(key, _) => key
-  }
-}
-
-spec fn is_cleared_at<K: FieldKey, V: Equal + Owned + Copy>(
-  changes: [Change<K, V>],
-  key: K,
-  at: Int,
-) -> Bool {
-  key.merge_rule() is :append and changes.get(at) is some(:unset(cleared)) and cleared == key
-}
-
-// Each key once, in order of first mention.
-internal spec fn first_mentions<K: FieldKey>(keys: [K]) -> [K] {
-  claim every key: K { result.has(key) == keys.has(key) }
-
-  last = keys.last() else return []
-  before = first_mentions(keys[..keys.size - 1])
-  if before.has(last) { before } else { before + [last] }
-}
-
-internal spec fn all_keys<K: FieldKey, V: Equal + Owned + Copy, Name: Owned + Copy>(
-  stack: [Layer<K, V, Name>],
-) -> [K] {
-  stack.flat_map(layer => layer.keys())
-}
-
-// Whether a field has been set, offered a fallback or appended to since it was last unset.
-spec fn is_given<K: FieldKey, V: Equal + Owned + Copy>(changes: [Change<K, V>], key: K) -> Bool {
-  last = changes.last() else return false
-  if key_of(last) == key and last is not :withdraw(_, _) {
-    last is not :unset(_)
-  } else {
-    is_given(changes[..changes.size - 1], key)
-  }
-}
-
-// Whether any item has been appended since then, even if it was withdrawn.
-spec fn is_given_items<K: FieldKey, V: Equal + Owned + Copy>(
-  changes: [Change<K, V>],
-  key: K,
-) -> Bool {
-  last = changes.last() else return false
-  if last is :unset(changed) and changed == key { return false }
-  if last is :append(changed, items) and changed == key and items.size > 0 { return true }
-  is_given_items(changes[..changes.size - 1], key)
-}
-
-// A field that's given something has a value, unless it was given items and has none left.
-spec fn is_filled<K: FieldKey, V: Equal + Owned + Copy>(changes: [Change<K, V>], key: K) -> Bool {
-  is_given(changes, key)
-    and (values_given(changes, key).size > 0 or not is_given_items(changes, key))
-}
-
-// Whether a field is mentioned, and only ever by fallbacks.
-internal spec fn is_only_offered<K: FieldKey, V: Equal + Owned + Copy>(
-  changes: [Change<K, V>],
-  key: K,
-) -> Bool {
-  changes.any(change => key_of(change) == key)
-    and not changes.any(change => key_of(change) == key and change is not :fallback(_, _))
-}
-
-// The withdrawals since a field was last unset, each with the number of equal items that it met.
-spec fn withdrawals_made<K: FieldKey, V: Equal + Owned + Copy, Name: Owned + Copy>(
-  changes: [Change<K, V>],
-  name: Name,
-  key: K,
-) -> [Tally<V, Name>] {
-  last = changes.last() else return []
-  before = changes[..changes.size - 1]
-  if last is :unset(changed) and changed == key { return [] }
-  if last is :withdraw(changed, item) and changed == key {
-    removed = values_given(before, key).count(other => other == item)
-    return withdrawals_made(before, name, key) + [Tally { item, layer: name, removed }]
-  }
-
-  withdrawals_made(before, name, key)
-}
-
-// Since a field was last unset: the value that it was last set to, or else its first fallback, or
-// the items that were appended and haven't been withdrawn.
-spec fn values_given<K: FieldKey, V: Equal + Owned + Copy>(changes: [Change<K, V>], key: K) -> [V] {
-  last = changes.last() else return []
-  before = values_given(changes[..changes.size - 1], key)
-  if key_of(last) == key { values_after(before, last) } else { before }
-}
-
-spec fn values_after<K: FieldKey, V: Equal + Owned + Copy>(
-  before: [V],
-  change: Change<K, V>,
-) -> [V] {
-  match change {
-    :set(_, value) => [value]
-    :append(_, items) => before + items
-    :unset(_) => []
-    :withdraw(_, item) => before.filter(other => other != item)
-    :fallback(_, value) => if before.is_empty() { [value] } else { before }
-  }
-}
-
-// Why the first bad change is refused, or none if they're all good.
-spec fn first_mistake<K: FieldKey, V: Equal + Owned + Copy>(
-  changes: [Change<K, V>],
-) -> Mistake<K>? {
-  last = changes.last() else return none
-  before = changes[..changes.size - 1]
-  if first_mistake(before) is some(mistake) { return mistake }
-  match last {
-    :set(key, _) | :fallback(key, _) if key.merge_rule() is :append => :needs_append(key)
-    :set(key, _) | :fallback(key, _) if key.merge_rule() is :combine and is_given(before, key) => {
-      :set_twice(key)
-    }
-    :append(key, _) if key.merge_rule() is not :append => :needs_set(key)
-    :withdraw(key, _) if key.merge_rule() is not :append => :needs_list(key)
-    else => none
-  }
-}
-
-// A new layer's field has a value if its changes leave it one, and holds just what was given.
-spec fn has_values_given<K: FieldKey, V: Equal + Owned + Copy, Name: Owned + Copy>(
-  changes: [Change<K, V>],
-  key: K,
-  found: Field<V, Name>?,
-) -> Bool {
-  (found?.value is not none) == is_filled(changes, key)
-    and identical(values_in(found), values_given(changes, key))
-}
-
-// A new layer has just the fields that its changes mention. It names itself once for each that has
-// a value, and remembers each that it unset.
-spec fn is_record_of<K: FieldKey, V: Equal + Owned + Copy, Name: Owned + Copy>(
-  changes: [Change<K, V>],
-  name: Name,
-  key: K,
-  found: Field<V, Name>?,
-) -> Bool {
-  is_changed = changes.any(change => key_of(change) == key)
-  is_unset = changes.any(change => change is :unset(changed) and changed == key)
-  field = found else return not is_changed
-
-  is_changed
-    and (field.value is none or identical(field.contributors, [name]))
-    and if is_unset { identical(field.unset_by, some(name)) } else { field.unset_by is none }
-}
-
-// What merging does to one field, where none stands for a field that isn't mentioned.
-spec fn is_merge_of<K: FieldKey, V: Equal + Owned + Copy, Name: Owned + Copy, E>(
-  key: K,
-  earlier: Ledger<V, Name>?,
-  later: Ledger<V, Name>?,
-  merged: Ledger<V, Name>?,
-  combine: pure fn(K, V, V) -> V fails E,
-) -> Bool {
-  opaque
-  if later is none { return identical(merged, earlier) }
-  below = summary(earlier)
-  above = summary(later)
-  after = summary(merged)
-  if above.unset_by is not none { return identical(after, above) }
-  if above.has_fallback and below.value is some(first) {
-    rest = after_fallback(above.breakdown)
-    return folded(key, first, joined(rest), combine) returns value
-      and identical(after, Summary { ..below, value, breakdown: below.breakdown + rest })
-  }
-
-  has_fallback = above.has_fallback and below.unset_by is none
-  if key.merge_rule() is :replace and above.value is not none {
-    return identical(after, Summary { ..above, unset_by: below.unset_by, has_fallback })
-  }
-
-  left = withdrawn_from(below, above.withdrawals)
-  identical(after.items, left.items + above.items)
-    and identical(after.breakdown, left.breakdown + above.breakdown)
-    and identical(after.withdrawals, left.withdrawals)
-    and identical(after.unset_by, below.unset_by)
-    and after.has_fallback == (below.has_fallback or has_fallback)
-    and if below.value is some(first) and above.value is some(second) {
-      combine(key, first, second) returns both and identical(after.value, some(both))
-    } else {
-      identical(after.value, above.value else below.value)
-    }
-}
-
-// A breakdown without its first entry, which is where a fallback is.
-internal spec fn after_fallback<V: Equal + Owned + Copy, Name: Owned + Copy>(
-  shares: [Share<V, Name>],
-) -> [Share<V, Name>] {
-  shares[min(1, shares.size)..]
-}
-
-// Combines some values onto a first one, in order.
-internal spec fn folded<K: FieldKey, V: Equal + Owned + Copy, E>(
-  key: K,
-  first: V,
-  values: [V],
-  combine: pure fn(K, V, V) -> V fails E,
-) -> V fails E {
-  last = values.last() else return first
-  combine(key, folded(key, first, values[..values.size - 1], combine), last)
-}
-
-// How `combine` fails on the values that a merge has to combine, or none if there aren't two or it
-// succeeds.
-spec fn failure_of<K: FieldKey, V: Equal + Owned + Copy, Name: Owned + Copy, E>(
-  key: K,
-  earlier: Field<V, Name>?,
-  later: Ledger<V, Name>?,
-  combine: pure fn(K, V, V) -> V fails E,
-) -> E? {
-  above = summary(later)
-  if key.merge_rule() is not :combine or above.unset_by is not none { return none }
-  some(:single(first)) = earlier?.value else return none
-  if above.has_fallback {
-    if folded(key, first, joined(after_fallback(above.breakdown)), combine) fails problem {
-      return problem
-    }
-  } else if above.value is some(second) and combine(key, first, second) fails problem {
-    return problem
-  }
-
-  none
-}
-
-// The position of the last layer that unsets or replaces a field, or 0 if none does. A fallback
-// replaces nothing.
-spec fn first_visible<K: FieldKey, V: Equal + Owned + Copy, Name: Owned + Copy>(
-  stack: [Layer<K, V, Name>],
-  key: K,
-) -> Int {
-  claim 0 <= result <= stack.size
-
-  last = stack.last() else return 0
-  if hides(last, key) { stack.size - 1 } else { first_visible(stack[..stack.size - 1], key) }
-}
-
-spec fn hides<K: FieldKey, V: Equal + Owned + Copy, Name: Owned + Copy>(
-  layer: Layer<K, V, Name>,
-  key: K,
-) -> Bool {
-  ledger = layer.ledger(key) else return false
-  ledger.field.unset_by is not none or (key.merge_rule() is :replace and not ledger.has_fallback)
-}
-
-spec fn gives_value<K: FieldKey, V: Equal + Owned + Copy, Name: Owned + Copy>(
-  key: K,
-  visible: [Layer<K, V, Name>],
-) -> Bool {
-  visible.any(layer => layer.field(key)?.value is some(:single(_)))
-}
-
-// What each of some layers has left of its items, after the withdrawals of the layers above it.
-// `withdrawn` is what's withdrawn above them all.
-spec fn surviving_items<K: FieldKey, V: Equal + Owned + Copy, Name: Owned + Copy>(
-  key: K,
-  visible: [Layer<K, V, Name>],
-  withdrawn: [V],
-) -> [V] {
-  last = visible.last() else return []
-  own = summary(last.ledger(key))
-  surviving_items(key, visible[..visible.size - 1], items_in(own.withdrawals) + withdrawn)
-    + items_left(own.items, withdrawn)
-}
-
-// The same for their breakdowns, which also lose any fallback that has a value beneath it.
-spec fn surviving_shares<K: FieldKey, V: Equal + Owned + Copy, Name: Owned + Copy>(
-  key: K,
-  visible: [Layer<K, V, Name>],
-  withdrawn: [V],
-) -> [Share<V, Name>] {
-  last = visible.last() else return []
-  own = summary(last.ledger(key))
-  beneath = visible[..visible.size - 1]
-  is_stopped = own.has_fallback and gives_value(key, beneath)
-  surviving_shares(key, beneath, items_in(own.withdrawals) + withdrawn)
-    + shares_left(if is_stopped { after_fallback(own.breakdown) } else { own.breakdown }, withdrawn)
-}
-
-// A field's contributors, its breakdown and its items if it's a list, are what the visible layers
-// have left, in order.
-spec fn is_made_from<K: FieldKey, V: Equal + Owned + Copy, Name: Owned + Copy>(
-  key: K,
-  visible: [Layer<K, V, Name>],
-  merged: Layer<K, V, Name>,
-) -> Bool {
-  shares = surviving_shares(key, visible, [])
-  identical(merged.contributors(key), names_in(shares))
-    and identical(summary(merged.ledger(key)).breakdown, shares)
-    and (key.merge_rule() is not :append
-      or identical(merged.items(key) else [], surviving_items(key, visible, [])))
-}
-
-// The values that some layers give a field, combined from first to last, or none if they give none.
-// A fallback is left out unless it comes first.
-spec fn combined_value<K: FieldKey, V: Equal + Owned + Copy, Name: Owned + Copy, E>(
-  key: K,
-  visible: [Layer<K, V, Name>],
-  combine: pure fn(K, V, V) -> V fails E,
-) -> V? fails E {
-  last = visible.last() else return none
-  before = combined_value(key, visible[..visible.size - 1], combine)
-  some(:single(later)) = last.field(key)?.value else return before
-  earlier = before else return later
-  own = summary(last.ledger(key))
-  if own.has_fallback {
-    folded(key, earlier, joined(after_fallback(own.breakdown)), combine)
-  } else {
-    combine(key, earlier, later)
-  }
-}
-
-spec fn has_value_from<K: FieldKey, V: Equal + Owned + Copy, Name: Owned + Copy, E>(
-  key: K,
-  visible: [Layer<K, V, Name>],
-  merged: Layer<K, V, Name>,
-  combine: pure fn(K, V, V) -> V fails E,
-) -> Bool {
-  key.merge_rule() is :append
-    or (combined_value(key, visible, combine) returns expected
-      and identical(merged.value(key), expected))
-}
-
-// The name in the last unset of a field, anywhere in a stack.
-spec fn last_unset<K: FieldKey, V: Equal + Owned + Copy, Name: Owned + Copy>(
-  stack: [Layer<K, V, Name>],
-  key: K,
-) -> Name? {
-  last = stack.last() else return none
-  last.unset_by(key) else last_unset(stack[..stack.size - 1], key)
-}
-
-spec fn is_unset_in<K: FieldKey, V: Equal + Owned + Copy, Name: Owned + Copy>(
-  stack: [Layer<K, V, Name>],
-  key: K,
-) -> Bool {
-  stack.any(layer => layer.unset_by(key) is not none)
-}
-
-spec fn remembers<K: FieldKey, V: Equal + Owned + Copy, Name: Owned + Copy>(
-  key: K,
-  stack: [Layer<K, V, Name>],
-  merged: Layer<K, V, Name>,
-) -> Bool {
-  (merged.field(key) is not none) == stack.any(layer => layer.field(key) is not none)
-    and identical(merged.unset_by(key), last_unset(stack, key))
-}
-
-// All that `field`, `breakdown`, `withdrawals` and a later merge read.
-internal spec fn Layer.ledger(self, key: K) -> Ledger<V, Name>? { @fields.get(key) }
-
-// A withdrawal in a form that proofs can build, with no limit on its count.
-internal spec data Tally<V, Name> { item: V, layer: Name, removed: Int }
-
-spec fn tally_of<V: Equal + Owned + Copy, Name: Owned + Copy>(
-  withdrawal: Withdrawal<V, Name>,
-) -> Tally<V, Name> {
-  Tally { item: withdrawal.item, layer: withdrawal.layer, removed: withdrawal.removed }
-}
-
-internal spec fn items_in<V: Equal + Owned + Copy, Name: Owned + Copy>(
-  tallies: [Tally<V, Name>],
-) -> [V] {
-  tallies.map(tally => tally.item)
-}
-
-// Each withdrawal also counts the equal items that those before it left.
-internal spec fn recounted<V: Equal + Owned + Copy, Name: Owned + Copy>(
-  items: [V],
-  tallies: [Tally<V, Name>],
-) -> [Tally<V, Name>] {
-  claim identical(items_in(result), items_in(tallies))
-
-  last = tallies.last() else return []
-  before = tallies[..tallies.size - 1]
-  reached = items_left(items, items_in(before)).count(item => item == last.item)
-  recounted(items, before) + [Tally { ..last, removed: last.removed + reached }]
-}
-
-// A field in a form that proofs can build, with no limit on its lists. The default is a field that
-// nobody has mentioned.
-internal spec data Summary<V, Name> {
-  value: V? = none,
-  items: [V] = [],
-  breakdown: [Share<V, Name>] = [],
-  withdrawals: [Tally<V, Name>] = [],
-  unset_by: Name? = none,
-  has_fallback: Bool = false,
-}
-
-internal spec fn summary<V: Equal + Owned + Copy, Name: Owned + Copy>(
-  found: Ledger<V, Name>?,
-) -> Summary<V, Name> {
-  ledger = found else return Summary {}
-  Summary {
-    value: if ledger.field.value is some(:single(value)) { value } else { none },
-    items: if ledger.field.value is some(:list(items)) { items } else { [] },
-    breakdown: shares_in(ledger),
-    withdrawals: ledger.withdrawals.map(tally_of),
-    unset_by: ledger.field.unset_by,
-    has_fallback: ledger.has_fallback,
-  }
-}
-
-// What a later layer's withdrawals do to a field.
-internal spec fn withdrawn_from<V: Equal + Owned + Copy, Name: Owned + Copy>(
-  below: Summary<V, Name>,
-  tallies: [Tally<V, Name>],
-) -> Summary<V, Name> {
-  Summary {
-    ..below,
-    items: items_left(below.items, items_in(tallies)),
-    breakdown: shares_left(below.breakdown, items_in(tallies)),
-    withdrawals: below.withdrawals + recounted(below.items, tallies),
-  }
-}
-
-// What merging does to one field's summary.
-internal spec fn overlaid<K: FieldKey, V: Equal + Owned + Copy, Name: Owned + Copy, E>(
-  key: K,
-  below: Summary<V, Name>,
-  above: Summary<V, Name>,
-  combine: pure fn(K, V, V) -> V fails E,
-) -> Summary<V, Name> fails E {
-  if above.unset_by is not none { return above }
-  if above.has_fallback and below.value is some(first) {
-    rest = after_fallback(above.breakdown)
-    value = folded(key, first, joined(rest), combine)
-    return Summary { ..below, value, breakdown: below.breakdown + rest }
-  }
-
-  has_fallback = above.has_fallback and below.unset_by is none
-  if key.merge_rule() is :replace and above.value is not none {
-    return Summary { ..above, unset_by: below.unset_by, has_fallback }
-  }
-
-  left = withdrawn_from(below, above.withdrawals)
-  Summary {
-    value: if below.value is some(first) and above.value is some(second) {
-      some(combine(key, first, second))
-    } else {
-      above.value else below.value
-    },
-    items: left.items + above.items,
-    breakdown: left.breakdown + above.breakdown,
-    withdrawals: left.withdrawals,
-    unset_by: below.unset_by,
-    has_fallback: below.has_fallback or has_fallback,
-  }
-}
-
-// One field of a stack, with each layer laid over those before it. Nothing beneath an unset is
-// looked at, so it can't cause a failure.
-internal spec fn stacked<K: FieldKey, V: Equal + Owned + Copy, Name: Owned + Copy, E>(
-  key: K,
-  stack: [Layer<K, V, Name>],
-  combine: pure fn(K, V, V) -> V fails E,
-) -> Summary<V, Name> fails E {
-  last = stack.last() else return Summary {}
-  above = summary(last.ledger(key))
-  if above.unset_by is not none { return above }
-  overlaid(key, stacked(key, stack[..stack.size - 1], combine), above, combine)
-}
-
-spec fn is_stack_of<K: FieldKey, V: Equal + Owned + Copy, Name: Owned + Copy, E>(
-  key: K,
-  stack: [Layer<K, V, Name>],
-  merged: Layer<K, V, Name>,
-  combine: pure fn(K, V, V) -> V fails E,
-) -> Bool {
-  opaque
-  stacked(key, stack, combine) returns expected and identical(summary(merged.ledger(key)), expected)
 }
