@@ -156,9 +156,9 @@ pub fn Layer.of(name: Name, take changes: List<Change<K, V>>) -> Layer<K, V, Nam
 
         // If a later change will discard the list, there's no need to search it.
         is_discarded = cleared_at.get(key) is some(position) and position > at
-        removed = if is_discarded { 0 } else { ledger.remove(item) }
+        removed = if is_discarded { 0 } else { ledger.remove_item(item) }
         proof ledger_is_split(ledger)
-        ledger.record(Withdrawal { item, layer: name, removed })
+        ledger.record_withdrawal(Withdrawal { item, layer: name, removed })
 
         // Saying this here, apart from the other kinds of change, keeps the search short.
         prove is_discarded or is_after(name, made, before.get(changed) else Ledger {}, ledger)

@@ -6,7 +6,7 @@ import ./tests/helpers/settings { Setting, Settings, cleared, filled, join }
 // Really removing this many items could take centuries, so the count is written in.
 fn waiver_that_removed(count: Int) -> Settings {
   var ledger = Ledger<Text, Text> {}
-  ledger.record(Withdrawal { item: "a", layer: "waiver", removed: count })
+  ledger.record_withdrawal(Withdrawal { item: "a", layer: "waiver", removed: count })
   Layer { fields: Map.of_pairs([(Setting.paths, ledger)]) }
 }
 

@@ -61,7 +61,7 @@ fn merge_field<K: FieldKey, V: Equal + Owned + Copy, Name: Owned + Copy, E>(
     return
   }
 
-  earlier.apply(later.withdrawals)
+  earlier.apply_withdrawals(later.withdrawals)
   spec below = earlier
   spec above = later
   proof ledgers_join(key.merge_rule(), below, above)
@@ -119,7 +119,7 @@ fn combine_onto<K: FieldKey, V: Equal + Owned + Copy, E>(
 }
 
 // Carries out a later layer's withdrawals, and adds what each removes here to its count.
-fn Ledger.apply<V: Equal + Owned + Copy, Name: Owned + Copy>(
+fn Ledger.apply_withdrawals<V: Equal + Owned + Copy, Name: Owned + Copy>(
   edit self,
   withdrawals: [Withdrawal<V, Name>],
 ) {
@@ -154,8 +154,8 @@ fn Ledger.apply<V: Equal + Owned + Copy, Name: Owned + Copy>(
       withdrawals[..at].map(tally_of) + [tally_of(withdrawal)],
     )
     proof recount_is_at(summary(old self).items, withdrawals.map(tally_of), at)
-    removed = withdrawal.removed.checked_add(@remove(withdrawal.item)) else count_overflowed()
-    @record(Withdrawal { ..withdrawal, removed })
+    removed = withdrawal.removed.checked_add(@remove_item(withdrawal.item)) else count_overflowed()
+    @record_withdrawal(Withdrawal { ..withdrawal, removed })
   }
 }
 
@@ -164,7 +164,7 @@ internal fn count_overflowed() -> never {
   panic("a withdrawal has removed too many items to count")
 }
 
-fn Ledger.record<V: Equal + Owned + Copy, Name: Owned + Copy>(
+fn Ledger.record_withdrawal<V: Equal + Owned + Copy, Name: Owned + Copy>(
   edit self,
   take withdrawal: Withdrawal<V, Name>,
 ) {
@@ -178,17 +178,17 @@ fn Ledger.record<V: Equal + Owned + Copy, Name: Owned + Copy>(
 
 // Removes every equal item, and each contributor whose last item that takes. Returns how many items
 // it removed. Nothing is copied, since a long list may meet many withdrawals.
-fn Ledger.remove<V: Equal + Owned + Copy, Name: Owned + Copy>(edit self, item: V) -> Int {
+fn Ledger.remove_item<V: Equal + Owned + Copy, Name: Owned + Copy>(edit self, item: V) -> Int {
   proved require is_balanced(:append, self)
   claim is_balanced(:append, self)
-  claim result == values_in(old @field).count(other => other == item)
-  claim identical(values_in(@field), items_left(values_in(old @field), [item]))
+  claim result == contents_of(old @field).count(other => other == item)
+  claim identical(contents_of(@field), items_left(contents_of(old @field), [item]))
   claim identical(shares_in(self), shares_left(shares_in(old self), [item]))
   claim identical(@withdrawals, old @withdrawals), identical(@field.unset_by, old @field.unset_by)
 
   spec shares = shares_in(self)
   proof ledger_is_split(self)
-  proof one_is_withdrawn(values_in(@field), item)
+  proof one_is_withdrawn(contents_of(@field), item)
   proof shares_left_join_up(shares, [item])
   proof nothing_is_withdrawn(shares, [item])
 

@@ -2,11 +2,11 @@
 // users can't import it.
 import ./layers {
   Change, Contribution, FieldKey, Layer, Ledger, Summary, Withdrawal, all_keys, count_overflowed,
-  first_mentions, items_in, items_left, joined, one_is_withdrawn, Share, Tally, items_left_join,
-  items_left_twice, merge, merge_all, no_withdrawals, nothing_is_counted, overlaid, recounted,
-  recounted_in_two_goes, recounted_in_two_parts, share_of, shares_left_join, shares_left_twice,
-  stacked, summary, summary_says_all, withdrawn_from, after_fallback, is_only_offered,
-  offer_is_given, folded, is_well_formed, summary_is_well_formed,
+  first_mentions, withdrawn_items, items_left, joined, one_is_withdrawn, Share, Tally,
+  items_left_join, items_left_twice, merge, merge_all, no_withdrawals, nothing_is_counted, overlaid,
+  recounted, recounted_in_two_goes, recounted_in_two_parts, share_of, shares_left_join,
+  shares_left_twice, stacked, summary, summary_says_all, withdrawn_from, after_fallback,
+  is_only_offered, offer_is_given, folded, is_well_formed, summary_is_well_formed,
 }
 
 part proofs/fallbacks, proofs/itemizing, proofs/stacks
@@ -463,14 +463,14 @@ pub fn itemizing_always_ends<K: FieldKey, V: Equal + Owned + Copy, Name: Owned +
   layer.breakdown(key)
 }
 
-// A merge's one panic is only reached through `Ledger.apply`, whose own claim says when.
+// A merge's one panic is only reached through `Ledger.apply_withdrawals`, whose claim says when.
 pub fn merging_always_ends<K: FieldKey, V: Equal + Owned + Copy, Name: Owned + Copy, E>(
   take earlier: Layer<K, V, Name>,
   later: Layer<K, V, Name>,
   combine: pure fn(K, V, V) -> V fails E,
 ) -> Layer<K, V, Name> fails E {
   claim never panics except [count_overflowed]
-  claim never uses count_overflowed except [Ledger.apply, combine]
+  claim never uses count_overflowed except [Ledger.apply_withdrawals, combine]
   claim terminates
 
   merge(earlier, later, combine)
@@ -481,7 +481,7 @@ pub fn stacking_always_ends<K: FieldKey, V: Equal + Owned + Copy, Name: Owned + 
   combine: pure fn(K, V, V) -> V fails E,
 ) -> Layer<K, V, Name> fails E {
   claim never panics except [count_overflowed]
-  claim never uses count_overflowed except [Ledger.apply, combine]
+  claim never uses count_overflowed except [Ledger.apply_withdrawals, combine]
   claim terminates
 
   merge_all(stack, combine)

@@ -22,7 +22,7 @@ spec fn is_built<K: FieldKey, V: Equal + Owned + Copy, Name: Owned + Copy>(
 spec fn has_had_items<V: Equal + Owned + Copy, Name: Owned + Copy>(
   ledger: Ledger<V, Name>,
 ) -> Bool {
-  values_in(ledger.field).size > 0 or ledger.withdrawals.any(withdrawal => withdrawal.removed > 0)
+  contents_of(ledger.field).size > 0 or ledger.withdrawals.any(withdrawal => withdrawal.removed > 0)
 }
 
 // What one change does to its field.
@@ -68,7 +68,7 @@ spec fn is_appended<V: Equal + Owned + Copy, Name: Owned + Copy>(
   before: Ledger<V, Name>,
   after: Ledger<V, Name>,
 ) -> Bool {
-  identical(values_in(after.field), values_in(before.field) + items)
+  identical(contents_of(after.field), contents_of(before.field) + items)
     and (after.field.value is not none)
       == (before.field.value is not none or items.size > 0 or not has_had_items(before))
     and (after.field.value is none
@@ -86,11 +86,11 @@ spec fn is_withdrawn<V: Equal + Owned + Copy, Name: Owned + Copy>(
   before: Ledger<V, Name>,
   after: Ledger<V, Name>,
 ) -> Bool {
-  items = values_in(before.field)
+  items = contents_of(before.field)
   last = after.withdrawals.last() else return false
-  identical(values_in(after.field), items.filter(other => other != item))
+  identical(contents_of(after.field), items.filter(other => other != item))
     and (after.field.value is not none)
-      == (before.field.value is not none and (items.size == 0 or values_in(after.field).size > 0))
+      == (before.field.value is not none and (items.size == 0 or contents_of(after.field).size > 0))
     and (after.field.value is none
       or identical(after.field.contributors, before.field.contributors))
     and identical(after.field.unset_by, before.field.unset_by)
@@ -136,9 +136,9 @@ proof fn building_step<K: FieldKey, V: Equal + Owned + Copy, Name: Owned + Copy>
 
   done = changes[..at + 1]
   prove identical(done[..at], changes[..at]) and identical(done.last(), some(changes[at]))
-  if changes[at] is :withdraw(_, item) { one_is_withdrawn(values_in(before?.field), item) }
+  if changes[at] is :withdraw(_, item) { one_is_withdrawn(contents_of(before?.field), item) }
   prove is_record_of(done, name, key, after?.field)
-  prove identical(values_in(after?.field), values_given(done, key))
+  prove identical(contents_of(after?.field), values_given(done, key))
   prove identical(summary(after).withdrawals, withdrawals_made(done, name, key))
   prove is_given_items(done, key)
     == (key.merge_rule() is :append and after is some(ledger) and has_had_items(ledger))
@@ -169,7 +169,7 @@ proof fn lone_share_is_left<V: Equal + Owned + Copy, Name: Owned + Copy>(
 ) {
   require is_balanced(:append, ledger), ledger.field.contributors.size <= 1
 
-  spec items = values_in(ledger.field)
+  spec items = contents_of(ledger.field)
   claim identical(items_left(items, [item]), items.filter(other => other != item))
   claim identical(
     names_in(shares_left(shares_in(ledger), [item])),

@@ -24,7 +24,7 @@ proof fn withdrawn_stays_out<K: FieldKey, V: Equal + Owned + Copy, Name: Owned +
   }
 
   if stacked(key, stack[..stack.size - 1], combine) returns below {
-    prove every item in items_left(below.items, items_in(own.withdrawals)) {
+    prove every item in items_left(below.items, withdrawn_items(own.withdrawals)) {
       item != withdrawal.item
     }
   }
@@ -48,13 +48,13 @@ proof fn unwithdrawn_stays_in<K: FieldKey, V: Equal + Owned + Copy, Name: Owned 
   own = summary(stack[stack.size - 1].ledger(key))
   if at < stack.size - 1 {
     unwithdrawn_stays_in(key, stack[..stack.size - 1], at, item, combine)
-    prove own.unset_by is none and every other in items_in(own.withdrawals) { item != other }
+    prove own.unset_by is none and every other in withdrawn_items(own.withdrawals) { item != other }
   } else {
     prove holds(own.items, item)
   }
 
   if stacked(key, stack[..stack.size - 1], combine) returns below {
-    left = items_left(below.items, items_in(own.withdrawals))
+    left = items_left(below.items, withdrawn_items(own.withdrawals))
     prove holds(left, item) or holds(own.items, item)
   }
 }
@@ -63,15 +63,15 @@ proof fn counts_match_losses<V: Equal + Owned + Copy, Name: Owned + Copy>(
   items: [V],
   tallies: [Tally<V, Name>],
 ) {
-  claim items_left(items, items_in(tallies)).size + counted(recounted(items, tallies))
+  claim items_left(items, withdrawn_items(tallies)).size + counted(recounted(items, tallies))
     == items.size + counted(tallies)
 
   if tallies.last() is some(last) {
     rest = tallies[..tallies.size - 1]
     counts_match_losses(items, rest)
-    prove identical(items_in(tallies), items_in(rest) + [last.item])
-    items_left_twice(items, items_in(rest), [last.item])
-    one_is_withdrawn(items_left(items, items_in(rest)), last.item)
+    prove identical(withdrawn_items(tallies), withdrawn_items(rest) + [last.item])
+    items_left_twice(items, withdrawn_items(rest), [last.item])
+    one_is_withdrawn(items_left(items, withdrawn_items(rest)), last.item)
   }
 }
 

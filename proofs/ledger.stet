@@ -65,7 +65,7 @@ proof fn ledger_is_split<V: Equal + Owned + Copy, Name: Owned + Copy>(ledger: Le
   claim if is_balanced(:append, ledger) {
     identical(names_in(shares), ledger.field.contributors)
       and has_sizes(shares, ledger.sizes)
-      and identical(joined(shares), values_in(ledger.field))
+      and identical(joined(shares), contents_of(ledger.field))
   }
 
   if is_balanced(:append, ledger) and ledger.field.value is some(:list(items)) {
@@ -184,7 +184,7 @@ proof fn ledgers_join<V: Equal + Owned + Copy, Name: Owned + Copy>(
   spec sizes = below.sizes + above.sizes
   spec shares = shares_in(below) + shares_in(above)
   claim if rule is :append {
-    identical(split(names, sizes, values_in(below.field) + values_in(above.field)), shares)
+    identical(split(names, sizes, contents_of(below.field) + contents_of(above.field)), shares)
   } else {
     identical(paired(names, below.values + above.values), shares)
   }

@@ -118,10 +118,10 @@ proof fn stacked_lists<K: FieldKey, V: Equal + Owned + Copy, Name: Owned + Copy,
     if hides(last, key) {
       prove own.unset_by is not none or own.value is not none
     } else if stacked(key, rest, combine) returns below {
-      stacked_lists(key, rest, items_in(own.withdrawals) + withdrawn, combine)
+      stacked_lists(key, rest, withdrawn_items(own.withdrawals) + withdrawn, combine)
       left = withdrawn_from(below, own.withdrawals)
-      items_left_twice(below.items, items_in(own.withdrawals), withdrawn)
-      shares_left_twice(below.breakdown, items_in(own.withdrawals), withdrawn)
+      items_left_twice(below.items, withdrawn_items(own.withdrawals), withdrawn)
+      shares_left_twice(below.breakdown, withdrawn_items(own.withdrawals), withdrawn)
       shares_left_join(left.breakdown, own.breakdown, withdrawn)
       stacked_has_value(key, rest, combine)
       summary_is_well_formed(key, last)

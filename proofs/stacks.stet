@@ -186,11 +186,11 @@ proof fn others_are_associative<K: FieldKey, V: Equal + Owned + Copy, Name: Owne
   )
 
   // These are what `b` and `c` withdraw, and what's left of `a` beneath `b`.
-  first = items_in(b.withdrawals)
-  second = items_in(c.withdrawals)
+  first = withdrawn_items(b.withdrawals)
+  second = withdrawn_items(c.withdrawals)
   left = withdrawn_from(a, b.withdrawals)
   carried = recounted(b.items, c.withdrawals)
-  prove identical(items_in(b.withdrawals + carried), first + second)
+  prove identical(withdrawn_items(b.withdrawals + carried), first + second)
   items_left_twice(a.items, first, second)
   items_left_join(left.items, b.items, second)
   shares_left_twice(a.breakdown, first, second)

@@ -70,9 +70,9 @@ proof fn one_more_withdrawal<V: Equal + Owned + Copy, Name: Owned + Copy>(
     withdrawals: before.withdrawals + [Tally { ..tally, removed }],
   })
 
-  prove identical(items_in(tallies + [tally]), items_in(tallies) + [tally.item])
-  items_left_twice(field.items, items_in(tallies), [tally.item])
-  shares_left_twice(field.breakdown, items_in(tallies), [tally.item])
+  prove identical(withdrawn_items(tallies + [tally]), withdrawn_items(tallies) + [tally.item])
+  items_left_twice(field.items, withdrawn_items(tallies), [tally.item])
+  shares_left_twice(field.breakdown, withdrawn_items(tallies), [tally.item])
 }
 
 proof fn recount_is_at<V: Equal + Owned + Copy, Name: Owned + Copy>(
@@ -82,7 +82,8 @@ proof fn recount_is_at<V: Equal + Owned + Copy, Name: Owned + Copy>(
 ) {
   require 0 <= at < tallies.size
 
-  spec reached = items_left(items, items_in(tallies[..at])).count(item => item == tallies[at].item)
+  spec reached =
+    items_left(items, withdrawn_items(tallies[..at])).count(item => item == tallies[at].item)
   claim recounted(items, tallies).size == tallies.size
     and recounted(items, tallies)[at].removed == tallies[at].removed + reached
 
@@ -104,13 +105,13 @@ internal proof fn recounted_in_two_goes<V: Equal + Owned + Copy, Name: Owned + C
 ) {
   claim identical(
     recounted(items, first + second),
-    recounted(items, first) + recounted(items_left(items, items_in(first)), second),
+    recounted(items, first) + recounted(items_left(items, withdrawn_items(first)), second),
   )
 
   if second.size > 0 {
     rest = second[..second.size - 1]
     recounted_in_two_goes(items, first, rest)
-    items_left_twice(items, items_in(first), items_in(rest))
+    items_left_twice(items, withdrawn_items(first), withdrawn_items(rest))
   }
 }
 
@@ -124,6 +125,6 @@ internal proof fn recounted_in_two_parts<V: Equal + Owned + Copy, Name: Owned + 
   if tallies.size > 0 {
     rest = tallies[..tallies.size - 1]
     recounted_in_two_parts(lower, upper, rest)
-    items_left_join(lower, upper, items_in(rest))
+    items_left_join(lower, upper, withdrawn_items(rest))
   }
 }

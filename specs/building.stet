@@ -25,7 +25,7 @@ spec fn has_values_given<K: FieldKey, V: Equal + Owned + Copy, Name: Owned + Cop
   found: Field<V, Name>?,
 ) -> Bool {
   (found?.value is not none) == is_filled(changes, key)
-    and identical(values_in(found), values_given(changes, key))
+    and identical(contents_of(found), values_given(changes, key))
 }
 
 // A field that's given something has a value, unless it was given items and has none left.

@@ -68,7 +68,7 @@ spec fn surviving_items<K: FieldKey, V: Equal + Owned + Copy, Name: Owned + Copy
 ) -> [V] {
   last = visible.last() else return []
   own = summary(last.ledger(key))
-  surviving_items(key, visible[..visible.size - 1], items_in(own.withdrawals) + withdrawn)
+  surviving_items(key, visible[..visible.size - 1], withdrawn_items(own.withdrawals) + withdrawn)
     + items_left(own.items, withdrawn)
 }
 
@@ -82,7 +82,7 @@ spec fn surviving_shares<K: FieldKey, V: Equal + Owned + Copy, Name: Owned + Cop
   own = summary(last.ledger(key))
   beneath = visible[..visible.size - 1]
   is_stopped = own.has_fallback and gives_value(key, beneath)
-  surviving_shares(key, beneath, items_in(own.withdrawals) + withdrawn)
+  surviving_shares(key, beneath, withdrawn_items(own.withdrawals) + withdrawn)
     + shares_left(if is_stopped { after_fallback(own.breakdown) } else { own.breakdown }, withdrawn)
 }
 

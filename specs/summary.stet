@@ -101,7 +101,7 @@ internal spec fn joined<V: Equal + Owned + Copy, Name: Owned + Copy>(
 }
 
 // The values that a field holds, whether it has none, one or a list.
-spec fn values_in<V: Equal + Owned + Copy, Name: Owned + Copy>(field: Field<V, Name>?) -> [V] {
+spec fn contents_of<V: Equal + Owned + Copy, Name: Owned + Copy>(field: Field<V, Name>?) -> [V] {
   match field?.value {
     none => []
     some(:single(value)) => [value]

@@ -8,13 +8,13 @@ internal spec fn withdrawn_from<V: Equal + Owned + Copy, Name: Owned + Copy>(
 ) -> Summary<V, Name> {
   Summary {
     ..below,
-    items: items_left(below.items, items_in(tallies)),
-    breakdown: shares_left(below.breakdown, items_in(tallies)),
+    items: items_left(below.items, withdrawn_items(tallies)),
+    breakdown: shares_left(below.breakdown, withdrawn_items(tallies)),
     withdrawals: below.withdrawals + recounted(below.items, tallies),
   }
 }
 
-internal spec fn items_in<V: Equal + Owned + Copy, Name: Owned + Copy>(
+internal spec fn withdrawn_items<V: Equal + Owned + Copy, Name: Owned + Copy>(
   tallies: [Tally<V, Name>],
 ) -> [V] {
   tallies.map(tally => tally.item)
@@ -42,10 +42,10 @@ internal spec fn recounted<V: Equal + Owned + Copy, Name: Owned + Copy>(
   items: [V],
   tallies: [Tally<V, Name>],
 ) -> [Tally<V, Name>] {
-  claim identical(items_in(result), items_in(tallies))
+  claim identical(withdrawn_items(result), withdrawn_items(tallies))
 
   last = tallies.last() else return []
   before = tallies[..tallies.size - 1]
-  reached = items_left(items, items_in(before)).count(item => item == last.item)
+  reached = items_left(items, withdrawn_items(before)).count(item => item == last.item)
   recounted(items, before) + [Tally { ..last, removed: last.removed + reached }]
 }
