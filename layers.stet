@@ -1,9 +1,14 @@
 // Merges layers of partial values, such as defaults and overrides, and records which layers
 // contributed to each field.
+//
+// This file has the public types and the methods that read a layer. `Layer.of` is in building.stet,
+// and `merge` and `merge_all` are in merging.stet. Both edit fields through ledger.stet. specs/
+// defines the terms that claims use, and proofs/ has their lemmas. The laws that relate several
+// calls are in proved.stet.
 
 pub module
 
-part ledger
+part building, merging, ledger
 part specs/summary, specs/building, specs/withdrawing, specs/merging, specs/stacking
 part proofs/building, proofs/ledger, proofs/merge_all, proofs/withdrawing
 
@@ -62,150 +67,6 @@ pub type Layer<K: FieldKey, V: Equal + Owned + Copy, Name: Owned + Copy> {
 Layer is Equal
 
 pub fn Layer.empty() -> Layer<K, V, Name> { Layer { fields: Map() } }
-
-// Builds a layer by applying its changes in order.
-pub fn Layer.of(name: Name, take changes: List<Change<K, V>>) -> Layer<K, V, Name>
-    fails Mistake<K> {
-  claim if succeeds {
-    every key: K { is_record_of(old changes, name, key, result.field(key)) }
-  }
-
-  claim if succeeds {
-    every key: K { has_values_given(old changes, key, result.field(key)) }
-  }
-
-  claim if succeeds {
-    every key: K {
-      identical(summary(result.ledger(key)).withdrawals, withdrawals_made(old changes, name, key))
-    }
-  }
-
-  claim if succeeds {
-    every key: K {
-      summary(result.ledger(key)).has_fallback == is_only_offered(old changes, key)
-    }
-  }
-
-  claim if succeeds {
-    identical(result.keys(), first_mentions((old changes).map(key_of)))
-  }
-
-  // It fails just when some change is a mistake, and then reports the first.
-  claim if first_mistake(old changes) is some(mistake) {
-    fails problem and identical(problem, mistake)
-  } else {
-    succeeds
-  }
-
-  cleared_at = last_clearings(changes)
-  var fields = Map<K, Ledger<V, Name>>()
-  for at, change in take changes {
-    invariant every key: K {
-      (cleared_at.get(key) is some(position) and position >= at)
-        or is_built((old changes)[..at], name, key, fields.get(key))
-    }
-
-    invariant identical(fields.keys(), first_mentions((old changes)[..at].map(key_of)))
-
-    // A list field never holds a single value, which an append would overwrite.
-    invariant every key, ledger in fields { is_sound(key.merge_rule(), ledger) }
-    invariant every _, ledger in fields { ledger.field.contributors.size <= 1 }
-    invariant first_mistake((old changes)[..at]) is none
-
-    spec before = fields
-    spec made = change
-    spec changed = key_of(change)
-    prove if changed.merge_rule() is not :append {
-      (fields.get(changed)?.field.value is not none) == is_given((old changes)[..at], changed)
-    } by {
-      built_is_explained((old changes)[..at], name, changed, fields.get(changed))
-    }
-
-    prove identical(
-      (old changes)[..at + 1].map(key_of),
-      (old changes)[..at].map(key_of) + [changed],
-    )
-
-    is_fallback = change is :fallback(_, _)
-    match take change {
-      :set(key, value) | :fallback(key, value) => {
-        if key.merge_rule() is :append { fail Mistake.needs_append(key) }
-        edit ledger = fields.get_or_insert(key, Ledger {})
-
-        // There's no combining function here, and keeping either value would lose the other.
-        if key.merge_rule() is :combine and ledger.field.value is not none {
-          fail Mistake.set_twice(key)
-        }
-
-        if not is_fallback or ledger.field.value is none {
-          ledger.values = [value]
-          ledger.field.contributors = [name]
-          ledger.field.value = :single(value)
-          ledger.has_fallback = is_fallback and ledger.field.unset_by is none
-        }
-      }
-      :append(key, items) => {
-        if key.merge_rule() is not :append { fail Mistake.needs_set(key) }
-        fields.get_or_insert(key, Ledger {}).add_items(name, items)
-      }
-      :unset(key) => fields[key] = Ledger { field: Field { unset_by: name } }
-      :withdraw(key, item) => {
-        if key.merge_rule() is not :append { fail Mistake.needs_list(key) }
-        edit ledger = fields.get_or_insert(key, Ledger {})
-        proof lone_share_is_left(ledger, item)
-
-        // If a later change will discard the list, there's no need to search it.
-        is_discarded = cleared_at.get(key) is some(position) and position > at
-        removed = if is_discarded { 0 } else { ledger.remove_item(item) }
-        proof ledger_is_split(ledger)
-        ledger.record_withdrawal(Withdrawal { item, layer: name, removed })
-
-        // Saying this here, apart from the other kinds of change, keeps the search short.
-        prove is_discarded or is_after(name, made, before.get(changed) else Ledger {}, ledger)
-      }
-    }
-
-    // Taking the changed field apart from the others keeps the search short.
-    prove every key: K {
-      key == changed or identical(fields.get(key), before.get(key))
-    }
-
-    prove (cleared_at.get(changed) is some(position) and position > at)
-      or is_after(name, made, before.get(changed) else Ledger {}, fields[changed])
-    prove every key: K {
-      if not (cleared_at.get(key) is some(position) and position > at) {
-        is_built((old changes)[..at + 1], name, key, fields.get(key))
-      }
-    } by {
-      building_step(old changes, at, name, key, before.get(key), fields.get(key))
-    }
-  }
-
-  prove every key: K {
-    is_record_of(old changes, name, key, fields.get(key)?.field)
-      and has_values_given(old changes, key, fields.get(key)?.field)
-      and identical(summary(fields.get(key)).withdrawals, withdrawals_made(old changes, name, key))
-      and summary(fields.get(key)).has_fallback == is_only_offered(old changes, key)
-  } by {
-    built_is_explained(old changes, name, key, fields.get(key))
-  }
-
-  Layer { fields }
-}
-
-// For each list that's unset, the position of the last change that unsets it. Unsets before the
-// first withdrawal can't spare one, so they're left out, and most layers need no entries.
-fn last_clearings<K: FieldKey, V: Equal + Owned + Copy>(changes: [Change<K, V>]) -> Map<K, Int> {
-  claim every key, at in result { is_cleared_at(changes, key, at) }
-
-  var positions = Map<K, Int>()
-  first = changes.find_where(change => change is :withdraw(_, _)) else return positions
-  for at in first..changes.size {
-    if changes[at] is :unset(key) and key.merge_rule() is :append { positions[key] = at }
-  }
-
-  positions
-}
 
 // Returns none if no layer has mentioned the field.
 pub fn Layer.field(self, key: K) -> read Field<V, Name>? {
@@ -318,271 +179,4 @@ pub fn Layer.keys(self) -> List<K> {
   claim result.all_distinct(key => key)
 
   @fields.keys()
-}
-
-// Merges `later` over `earlier`. Where both have a value for a combined field, it calls
-// `combine(key, earlier_value, later_value)`, which has to be associative for each key, and the
-// same in every merge. It needn't be commutative. If it fails, so does the merge.
-pub fn merge<K: FieldKey, V: Equal + Owned + Copy, Name: Owned + Copy, E>(
-  take earlier: Layer<K, V, Name>,
-  later: Layer<K, V, Name>,
-  combine: pure fn(K, V, V) -> V fails E,
-) -> Layer<K, V, Name> fails E {
-  claim if succeeds {
-    every key: K {
-      is_merge_of(key, earlier.ledger(key), later.ledger(key), result.ledger(key), combine)
-    }
-  }
-
-  claim if succeeds {
-    identical(
-      result.keys(),
-      earlier.keys() + later.keys().filter(key => earlier.field(key) is none),
-    )
-  }
-
-  // It fails just when values that it keeps can't be combined, and then with that failure.
-  claim fails == any key: K {
-    failure_of(key, earlier.field(key), later.ledger(key), combine) is not none
-  }
-
-  claim if fails problem {
-    any key: K {
-      identical(failure_of(key, earlier.field(key), later.ledger(key), combine), some(problem))
-    }
-  }
-
-  merge_kept(earlier, later, _ => false, combine)
-}
-
-// Merges all but the fields that the caller is going to discard. Those only keep their place in the
-// order of the keys, so `combine` is never given their values, and their lists aren't searched.
-fn merge_kept<K: FieldKey, V: Equal + Owned + Copy, Name: Owned + Copy, E>(
-  take earlier: Layer<K, V, Name>,
-  later: Layer<K, V, Name>,
-  is_discarded: pure fn(K) -> Bool,
-  combine: pure fn(K, V, V) -> V fails E,
-) -> Layer<K, V, Name> fails E {
-  claim if succeeds {
-    every key: K {
-      is_discarded(key)
-        or is_merge_of(key, earlier.ledger(key), later.ledger(key), result.ledger(key), combine)
-    }
-  }
-
-  claim if succeeds {
-    identical(
-      result.keys(),
-      earlier.keys() + later.keys().filter(key => earlier.field(key) is none),
-    )
-  }
-
-  claim if succeeds {
-    every key: K {
-      is_discarded(key) or failure_of(key, earlier.field(key), later.ledger(key), combine) is none
-    }
-  }
-
-  claim if fails problem {
-    any key: K {
-      not is_discarded(key)
-        and identical(
-          failure_of(key, earlier.field(key), later.ledger(key), combine),
-          some(problem),
-        )
-    }
-  }
-
-  var fields = take earlier.fields
-  spec var done = 0
-  for key, ledger in later.fields {
-    invariant done == later.fields.size - _rest.size()
-    invariant every other: K {
-      if _rest.has(other) {
-        identical(fields.get(other), (old earlier).ledger(other))
-      } else {
-        is_discarded(other)
-          or is_merge_of(
-            other,
-            (old earlier).ledger(other),
-            later.ledger(other),
-            fields.get(other),
-            combine,
-          )
-      }
-    }
-
-    invariant every other: K {
-      _rest.has(other)
-        or is_discarded(other)
-        or failure_of(other, (old earlier).field(other), later.ledger(other), combine) is none
-    }
-
-    invariant every other, kept in fields { is_sound(other.merge_rule(), kept) }
-    invariant identical(
-      fields.keys(),
-      (old earlier).keys()
-        + later.keys()[..done].filter(other => (old earlier).field(other) is none),
-    )
-
-    spec before = fields
-    prove identical(before.get(key), (old earlier).ledger(key))
-      and identical(later.keys()[done], key)
-    proof filter_one_more(later.keys(), done, other => (old earlier).field(other) is none)
-
-    // Combining might fail, and a withdrawal reads the whole list. Anything else is quicker to
-    // merge than to ask about.
-    is_worth_skipping = key.merge_rule() is :combine or not ledger.withdrawals.is_empty()
-    if is_worth_skipping and is_discarded(key) {
-      fields[key] = ledger
-    } else {
-      merge_field(key, edit fields.get_or_insert(key, Ledger {}), ledger, combine)
-      proof blank_is_unmentioned(key, before.get(key), ledger, fields[key], combine)
-    }
-
-    // Taking the changed field apart from the others keeps the search short.
-    prove every other: K {
-      other == key or identical(fields.get(other), before.get(other))
-    }
-
-    prove identical(
-      fields.keys(),
-      if before.has(key) { before.keys() } else { before.keys() + [key] },
-    )
-    spec done += 1
-  }
-
-  Layer { fields }
-}
-
-// Merges a stack of layers, from the earliest to the latest. `combine` is as it is for `merge`,
-// and is never given a value that a later layer unsets.
-pub fn merge_all<K: FieldKey, V: Equal + Owned + Copy, Name: Owned + Copy, E>(
-  stack: [Layer<K, V, Name>],
-  combine: pure fn(K, V, V) -> V fails E,
-) -> Layer<K, V, Name> fails E {
-  // A field has the contributors, the breakdown and the items of the layers that nothing later
-  // hides, less what a later layer withdraws, and any fallback that has a value beneath it.
-  claim if succeeds {
-    every key: K {
-      is_made_from(key, stack[first_visible(stack, key)..], result)
-    }
-  }
-
-  // Any other field has those values, combined in order. A replaced field has at most one.
-  claim if succeeds {
-    every key: K {
-      has_value_from(key, stack[first_visible(stack, key)..], result, combine)
-    }
-  }
-
-  // It has just the fields that some layer mentions, and remembers the last unset of each.
-  claim if succeeds {
-    every key: K { remembers(key, stack, result) }
-  }
-
-  claim if succeeds { identical(result.keys(), first_mentions(all_keys(stack))) }
-
-  // It only fails on values that would have been kept.
-  claim if fails problem {
-    any key: K {
-      combined_value(key, stack[first_visible(stack, key)..], combine) fails cause
-        and identical(cause, problem)
-    }
-  }
-
-  // Each field is its layers laid over one another, from its last unset onward.
-  claim if succeeds {
-    every key: K { is_stack_of(key, stack, result, combine) }
-  }
-
-  claim if fails problem {
-    any key: K {
-      stacked(key, stack, combine) fails cause and identical(cause, problem)
-    }
-  }
-
-  unset_at = last_unsets(stack)
-  var merged = Layer<K, V, Name>.empty()
-  for at, layer in stack {
-    invariant every key: K {
-      is_unset_in(stack[at..], key) or is_stack_of(key, stack[..at], merged, combine)
-    }
-
-    invariant identical(merged.keys(), first_mentions(all_keys(stack[..at])))
-
-    spec above = stack[at + 1..]
-    proof keys_step(stack, at, merged)
-    prove every key: K {
-      (unset_at.get(key) is some(position) and position > at) == is_unset_in(above, key)
-    }
-
-    prove every key: K {
-      if not is_unset_in(above, key)
-          and failure_of(key, merged.field(key), layer.ledger(key), combine) is some(problem) {
-        stacked(key, stack, combine) fails cause
-          and identical(cause, problem)
-          and combined_value(key, stack[first_visible(stack, key)..], combine) fails same
-          and identical(same, problem)
-      }
-    } by {
-      failure_step(key, stack, at, merged, combine)
-      stacked_value(key, stack, combine)
-    }
-
-    spec below = merged
-
-    // If a layer above will discard a field, any value will do.
-    merged = merge_kept(merged, layer, key => {
-      unset_at.get(key) is some(position) and position > at
-    }, combine)
-
-    prove every key: K {
-      if not is_unset_in(above, key) { is_stack_of(key, stack[..at + 1], merged, combine) }
-    } by {
-      success_step(key, stack, at, below, merged, combine)
-    }
-  }
-
-  prove every key: K {
-    is_made_from(key, stack[first_visible(stack, key)..], merged)
-      and has_value_from(key, stack[first_visible(stack, key)..], merged, combine)
-      and remembers(key, stack, merged)
-  } by {
-    stack_is_explained(key, stack, merged, combine)
-  }
-
-  merged
-}
-
-// For each field that's unset, the position of the last layer that unsets it.
-fn last_unsets<K: FieldKey, V: Equal + Owned + Copy, Name: Owned + Copy>(
-  stack: [Layer<K, V, Name>],
-) -> Map<K, Int> {
-  claim every key: K {
-    result.get(key) == stack.find_last_where(layer => layer.unset_by(key) is not none)
-  }
-
-  var positions = Map<K, Int>()
-  for at, layer in stack {
-    invariant every key: K {
-      positions.get(key) == stack[..at].find_last_where(other => other.unset_by(key) is not none)
-    }
-
-    spec before = positions
-    for key, ledger in layer.fields {
-      invariant every other: K {
-        positions.get(other)
-          == if not _rest.has(other) and layer.unset_by(other) is not none {
-            some(at)
-          } else {
-            before.get(other)
-          }
-      }
-
-      if ledger.field.unset_by is not none { positions[key] = at }
-    }
-  }
-
-  positions
 }

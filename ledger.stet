@@ -1,4 +1,4 @@
-// How a layer stores one field, and how building and merging edit it.
+// How a layer stores one field, and the edits that building and merging make to it.
 part of layers
 
 // All that a layer knows about one field.
@@ -40,82 +40,6 @@ fn Ledger.add_items<V: Equal + Owned + Copy, Name: Owned + Copy>(
   @sizes = [items.size]
   @field.contributors = [name]
   @field.value = :list(items)
-}
-
-// This edits in place, so that a list isn't copied again for each layer that adds to it.
-fn merge_field<K: FieldKey, V: Equal + Owned + Copy, Name: Owned + Copy, E>(
-  key: K,
-  edit earlier: Ledger<V, Name>,
-  take later: Ledger<V, Name>,
-  combine: pure fn(K, V, V) -> V fails E,
-) fails E {
-  proved require is_balanced(key.merge_rule(), earlier), is_sound(key.merge_rule(), later)
-  claim if succeeds { is_sound(key.merge_rule(), earlier) }
-  claim if succeeds { is_merge_of(key, old earlier, old later, earlier, combine) }
-
-  spec failure = failure_of(key, (old earlier).field, old later, combine)
-  claim if failure is some(cause) { fails problem and identical(problem, cause) } else { succeeds }
-
-  if later.field.unset_by is not none {
-    earlier = later
-    return
-  }
-
-  earlier.apply_withdrawals(later.withdrawals)
-  spec below = earlier
-  spec above = later
-  proof ledgers_join(key.merge_rule(), below, above)
-
-  if later.field.value is none { return }
-  if later.has_fallback and edit earlier.field.value is some(:single(value)) {
-    // The later value includes the fallback, and `combine` can't be undone, so any values above the
-    // fallback are combined afresh. Keeping their total ready would take calls of `combine` that an
-    // ordinary set doesn't make, and those might fail.
-    proof fallback_is_dropped(key.merge_rule(), below, above)
-    combine_onto(key, edit value, later.values[1..], combine)
-    earlier.field.contributors.extend(later.field.contributors[1..])
-    earlier.values.extend(later.values[1..])
-    return
-  }
-
-  if key.merge_rule() is :replace or earlier.field.value is none {
-    earlier.field.value = later.field.value
-    earlier.field.contributors = later.field.contributors
-    earlier.sizes = later.sizes
-    earlier.values = later.values
-    earlier.has_fallback = later.has_fallback and earlier.field.unset_by is none
-    return
-  }
-
-  earlier.field.value = match (earlier.field.value.take(), take later.field.value) {
-    (some(:list(first)), some(:list(second))) => :list(first + second)
-    (some(:single(first)), some(:single(second))) => :single(combine(key, first, second))
-    else => panic("a field has the kind of value that its rule calls for")
-  }
-
-  earlier.field.contributors.append(later.field.contributors)
-  earlier.sizes.append(later.sizes)
-  earlier.values.append(later.values)
-}
-
-fn combine_onto<K: FieldKey, V: Equal + Owned + Copy, E>(
-  key: K,
-  edit value: V,
-  values: [V],
-  combine: pure fn(K, V, V) -> V fails E,
-) fails E {
-  claim if folded(key, old value, values, combine) fails cause {
-    fails problem and identical(problem, cause)
-  } else {
-    succeeds and identical(value, folded(key, old value, values, combine))
-  }
-
-  for at, own in values {
-    invariant folded(key, old value, values[..at], combine) returns so_far
-      and identical(value, so_far)
-
-    value = combine(key, value, own)
-  }
 }
 
 // Carries out a later layer's withdrawals, and adds what each removes here to its count.
