@@ -35,18 +35,18 @@ pub fn Layer.of(name: Name, take changes: List<Change<K, V>>) -> Layer<K, V, Nam
     succeeds
   }
 
-  cleared_at = last_clearings(changes)
+  lookahead = Lookahead.in_changes(changes)
   var fields = Map<K, Ledger<V, Name>>()
   for at, change in take changes {
     invariant every key: K {
-      (cleared_at.get(key) is some(position) and position >= at)
+      lookahead.is_discarded(key, at - 1)
         or is_built((old changes)[..at], name, key, fields.get(key))
     }
 
     invariant identical(fields.keys(), first_mentions((old changes)[..at].map(key_of)))
 
     // A list field never holds a single value, which an append would overwrite.
-    invariant every key, ledger in fields { is_sound(key.merge_rule(), ledger) }
+    invariant every key, ledger in fields { is_balanced(key.merge_rule(), ledger) }
     invariant every _, ledger in fields { ledger.field.contributors.size <= 1 }
     invariant first_mistake((old changes)[..at]) is none
 
@@ -90,13 +90,13 @@ pub fn Layer.of(name: Name, take changes: List<Change<K, V>>) -> Layer<K, V, Nam
       :withdraw(key, item) => {
         if key.merge_rule() is not :append { fail Mistake.needs_list(key) }
         edit ledger = fields.get_or_insert(key, Ledger {})
-        proof lone_share_is_left(ledger, item)
-
-        // If a later change will discard the list, there's no need to search it.
-        is_discarded = cleared_at.get(key) is some(position) and position > at
-        removed = if is_discarded { 0 } else { ledger.remove_item(item) }
-        proof ledger_is_split(ledger)
-        ledger.record_withdrawal(Withdrawal { item, layer: name, removed })
+        is_discarded = lookahead.is_discarded(key, at)
+        if not is_discarded {
+          proof lone_share_is_left(ledger, item)
+          removed = ledger.remove_item(item)
+          proof ledger_is_split(ledger)
+          ledger.record_withdrawal(Withdrawal { item, layer: name, removed })
+        }
 
         // Saying this here, apart from the other kinds of change, keeps the search short.
         prove is_discarded or is_after(name, made, before.get(changed) else Ledger {}, ledger)
@@ -108,10 +108,10 @@ pub fn Layer.of(name: Name, take changes: List<Change<K, V>>) -> Layer<K, V, Nam
       key == changed or identical(fields.get(key), before.get(key))
     }
 
-    prove (cleared_at.get(changed) is some(position) and position > at)
+    prove lookahead.is_discarded(changed, at)
       or is_after(name, made, before.get(changed) else Ledger {}, fields[changed])
     prove every key: K {
-      if not (cleared_at.get(key) is some(position) and position > at) {
+      if not lookahead.is_discarded(key, at) {
         is_built((old changes)[..at + 1], name, key, fields.get(key))
       }
     } by {
@@ -129,18 +129,4 @@ pub fn Layer.of(name: Name, take changes: List<Change<K, V>>) -> Layer<K, V, Nam
   }
 
   Layer { fields }
-}
-
-// For each list that's unset, the position of the last change that unsets it. Unsets before the
-// first withdrawal can't spare one, so they're left out, and most layers need no entries.
-fn last_clearings<K: FieldKey, V: Equal + Owned + Copy>(changes: [Change<K, V>]) -> Map<K, Int> {
-  claim every key, at in result { is_cleared_at(changes, key, at) }
-
-  var positions = Map<K, Int>()
-  first = changes.find_where(change => change is :withdraw(_, _)) else return positions
-  for at in first..changes.size {
-    if changes[at] is :unset(key) and key.merge_rule() is :append { positions[key] = at }
-  }
-
-  positions
 }

@@ -2,13 +2,13 @@
 // contributed to each field.
 //
 // This file has the public types and the methods that read a layer. `Layer.of` is in building.stet,
-// and `merge` and `merge_all` are in merging.stet. Both edit fields through ledger.stet. specs/
-// defines the terms that claims use, and proofs/ has their lemmas. The laws that relate several
-// calls are in proved.stet.
+// and `merge` and `merge_all` are in merging.stet. Both edit fields through ledger.stet, and skip
+// work with lookahead.stet. specs/ defines the terms that claims use, and proofs/ has their lemmas.
+// The laws that relate several calls are in proved.stet.
 
 pub module
 
-part building, merging, ledger
+part building, merging, ledger, lookahead
 part specs/summary, specs/building, specs/withdrawing, specs/merging, specs/stacking
 part proofs/building, proofs/ledger, proofs/merge_all, proofs/withdrawing
 

@@ -33,7 +33,7 @@ pub fn merge<K: FieldKey, V: Equal + Owned + Copy, Name: Owned + Copy, E>(
     }
   }
 
-  merge_kept(earlier, later, _ => false, combine)
+  merge_skipping(earlier, later, _ => false, combine)
 }
 
 // Merges a stack of layers, from the earliest to the latest. `combine` is as it is for `merge`,
@@ -83,7 +83,7 @@ pub fn merge_all<K: FieldKey, V: Equal + Owned + Copy, Name: Owned + Copy, E>(
     }
   }
 
-  unset_at = last_unsets(stack)
+  lookahead = Lookahead.in_stack(stack)
   var merged = Layer<K, V, Name>.empty()
   for at, layer in stack {
     invariant every key: K {
@@ -94,9 +94,7 @@ pub fn merge_all<K: FieldKey, V: Equal + Owned + Copy, Name: Owned + Copy, E>(
 
     spec above = stack[at + 1..]
     proof keys_step(stack, at, merged)
-    prove every key: K {
-      (unset_at.get(key) is some(position) and position > at) == is_unset_in(above, key)
-    }
+    prove every key: K { lookahead.is_discarded(key, at) == is_unset_in(above, key) }
 
     prove every key: K {
       if not is_unset_in(above, key)
@@ -112,11 +110,7 @@ pub fn merge_all<K: FieldKey, V: Equal + Owned + Copy, Name: Owned + Copy, E>(
     }
 
     spec below = merged
-
-    // If a layer above will discard a field, any value will do.
-    merged = merge_kept(merged, layer, key => {
-      unset_at.get(key) is some(position) and position > at
-    }, combine)
+    merged = merge_skipping(merged, layer, key => lookahead.is_discarded(key, at), combine)
 
     prove every key: K {
       if not is_unset_in(above, key) { is_stack_of(key, stack[..at + 1], merged, combine) }
@@ -136,41 +130,9 @@ pub fn merge_all<K: FieldKey, V: Equal + Owned + Copy, Name: Owned + Copy, E>(
   merged
 }
 
-// For each field that's unset, the position of the last layer that unsets it.
-fn last_unsets<K: FieldKey, V: Equal + Owned + Copy, Name: Owned + Copy>(
-  stack: [Layer<K, V, Name>],
-) -> Map<K, Int> {
-  claim every key: K {
-    result.get(key) == stack.find_last_where(layer => layer.unset_by(key) is not none)
-  }
-
-  var positions = Map<K, Int>()
-  for at, layer in stack {
-    invariant every key: K {
-      positions.get(key) == stack[..at].find_last_where(other => other.unset_by(key) is not none)
-    }
-
-    spec before = positions
-    for key, ledger in layer.fields {
-      invariant every other: K {
-        positions.get(other)
-          == if not _rest.has(other) and layer.unset_by(other) is not none {
-            some(at)
-          } else {
-            before.get(other)
-          }
-      }
-
-      if ledger.field.unset_by is not none { positions[key] = at }
-    }
-  }
-
-  positions
-}
-
-// Merges all but the fields that the caller is going to discard. Those only keep their place in the
-// order of the keys, so `combine` is never given their values, and their lists aren't searched.
-fn merge_kept<K: FieldKey, V: Equal + Owned + Copy, Name: Owned + Copy, E>(
+// Merges `later` over `earlier`, but skips a discarded field if it would be costly to merge. So any
+// discarded field may be left with a placeholder, and lookahead.stet says why that's never seen.
+fn merge_skipping<K: FieldKey, V: Equal + Owned + Copy, Name: Owned + Copy, E>(
   take earlier: Layer<K, V, Name>,
   later: Layer<K, V, Name>,
   is_discarded: pure fn(K) -> Bool,
@@ -243,11 +205,9 @@ fn merge_kept<K: FieldKey, V: Equal + Owned + Copy, Name: Owned + Copy, E>(
       and identical(later.keys()[done], key)
     proof filter_one_more(later.keys(), done, other => (old earlier).field(other) is none)
 
-    // Combining might fail, and a withdrawal reads the whole list. Anything else is quicker to
-    // merge than to ask about.
-    is_worth_skipping = key.merge_rule() is :combine or not ledger.withdrawals.is_empty()
-    if is_worth_skipping and is_discarded(key) {
-      fields[key] = ledger
+    is_costly = key.merge_rule() is :combine or not ledger.withdrawals.is_empty()
+    if is_costly and is_discarded(key) {
+      fields[key] = ledger  // This is only a placeholder.
     } else {
       merge_field(key, edit fields.get_or_insert(key, Ledger {}), ledger, combine)
       proof blank_is_unmentioned(key, before.get(key), ledger, fields[key], combine)

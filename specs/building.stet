@@ -135,7 +135,7 @@ spec fn key_of<K: FieldKey, V: Equal + Owned + Copy>(change: Change<K, V>) -> K 
   }
 }
 
-spec fn is_cleared_at<K: FieldKey, V: Equal + Owned + Copy>(
+spec fn unsets_list_at<K: FieldKey, V: Equal + Owned + Copy>(
   changes: [Change<K, V>],
   key: K,
   at: Int,
