@@ -20,8 +20,22 @@ internal data Ledger<V, Name> {
   has_fallback: Bool = false,
 }
 
-// Appends to a list of the layer that's being built, which has no other contributor.
-fn Ledger.add_items<V: Equal + Owned + Copy, Name: Owned + Copy>(
+// `set`, `offer`, `append` and `withdraw` are for a layer that's being built, whose fields have no
+// other contributor.
+fn Ledger.set<V: Equal + Owned + Copy, Name: Owned + Copy>(edit self, name: Name, take value: V) {
+  @values = [value]
+  @field.contributors = [name]
+  @field.value = :single(value)
+  @has_fallback = false
+}
+
+fn Ledger.offer<V: Equal + Owned + Copy, Name: Owned + Copy>(edit self, name: Name, take value: V) {
+  if @field.value is not none { return }
+  @set(name, value)
+  @has_fallback = @field.unset_by is none
+}
+
+fn Ledger.append<V: Equal + Owned + Copy, Name: Owned + Copy>(
   edit self,
   name: Name,
   take items: List<V>,
@@ -40,6 +54,20 @@ fn Ledger.add_items<V: Equal + Owned + Copy, Name: Owned + Copy>(
   @sizes = [items.size]
   @field.contributors = [name]
   @field.value = :list(items)
+}
+
+fn Ledger.withdraw<V: Equal + Owned + Copy, Name: Owned + Copy>(
+  edit self,
+  name: Name,
+  take item: V,
+) {
+  proved require is_balanced(:append, self), @field.contributors.size <= 1
+  claim is_sound(:append, self), is_withdrawn(name, old item, old self, self)
+
+  proof lone_share_is_left(self, item)
+  removed = @remove_item(item)
+  proof ledger_is_split(self)
+  @record_withdrawal(Withdrawal { item, layer: name, removed })
 }
 
 // Carries out a later layer's withdrawals, and adds what each removes here to its count.

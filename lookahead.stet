@@ -29,7 +29,7 @@ fn Lookahead.is_discarded(self, key: K, at: Int) -> Bool {
 fn Lookahead.in_changes<K: FieldKey, V: Equal + Owned + Copy>(
   changes: [Change<K, V>],
 ) -> Lookahead<K> {
-  claim every key, at in result.last_unsets { unsets_list_at(changes, key, at) }
+  claim foresees(result, changes)
 
   var last_unsets = Map<K, Int>()
   first = changes.find_where(change => change is :withdraw(_, _)) else changes.size

@@ -1,6 +1,43 @@
 // The lemmas behind the claims of `Layer.of`.
 part of layers
 
+// What's true after the changes before `at`. A field that's still to be unset may be a placeholder.
+spec fn is_built_up_to<K: FieldKey, V: Equal + Owned + Copy, Name: Owned + Copy>(
+  changes: [Change<K, V>],
+  at: Int,
+  name: Name,
+  lookahead: Lookahead<K>,
+  fields: Map<K, Ledger<V, Name>>,
+) -> Bool {
+  0 <= at <= changes.size
+    and is_one_layer(fields)
+    and first_mistake(changes[..at]) is none
+    and identical(fields.keys(), first_mentions(changes[..at].map(key_of)))
+    and every key: K {
+      lookahead.is_discarded(key, at - 1) or is_built(changes[..at], name, key, fields.get(key))
+    }
+}
+
+// A list field never holds a single value, which an append would overwrite, and no field has a
+// second contributor.
+spec fn is_one_layer<K: FieldKey, V: Equal + Owned + Copy, Name: Owned + Copy>(
+  fields: Map<K, Ledger<V, Name>>,
+) -> Bool {
+  every key, ledger in fields {
+    is_balanced(key.merge_rule(), ledger) and ledger.field.contributors.size <= 1
+  }
+}
+
+// Each unset that the lookahead found is really there, and is of a list.
+spec fn foresees<K: FieldKey, V: Equal + Owned + Copy>(
+  lookahead: Lookahead<K>,
+  changes: [Change<K, V>],
+) -> Bool {
+  every key, at in lookahead.last_unsets {
+    key.merge_rule() is :append and changes.get(at) is some(:unset(unset)) and unset == key
+  }
+}
+
 // What's true of each field after some of a layer's changes.
 spec fn is_built<K: FieldKey, V: Equal + Owned + Copy, Name: Owned + Copy>(
   changes: [Change<K, V>],
@@ -23,6 +60,43 @@ spec fn has_had_items<V: Equal + Owned + Copy, Name: Owned + Copy>(
   ledger: Ledger<V, Name>,
 ) -> Bool {
   contents_of(ledger.field).size > 0 or ledger.withdrawals.any(withdrawal => withdrawal.removed > 0)
+}
+
+// Why a change is refused, given the fields so far.
+spec fn mistake_in<K: FieldKey, V: Equal + Owned + Copy, Name: Owned + Copy>(
+  change: Change<K, V>,
+  fields: Map<K, Ledger<V, Name>>,
+) -> Mistake<K>? {
+  key = key_of(change)
+  match change {
+    :set(_, _) | :fallback(_, _) if key.merge_rule() is :append => :needs_append(key)
+    :set(_, _) | :fallback(_, _)
+      if key.merge_rule() is :combine and fields.get(key)?.field.value is not none =>
+        :set_twice(key)
+    :append(_, _) if key.merge_rule() is not :append => :needs_set(key)
+    :withdraw(_, _) if key.merge_rule() is not :append => :needs_list(key)
+    else => none
+  }
+}
+
+// What one change does to all the fields.
+spec fn is_made<K: FieldKey, V: Equal + Owned + Copy, Name: Owned + Copy>(
+  name: Name,
+  change: Change<K, V>,
+  is_discarded: Bool,
+  before: Map<K, Ledger<V, Name>>,
+  after: Map<K, Ledger<V, Name>>,
+) -> Bool {
+  changed = key_of(change)
+  ledger = after.get(changed) else return false
+  is_balanced(changed.merge_rule(), ledger)
+    and ledger.field.contributors.size <= 1
+    and (is_discarded or is_after(name, change, before.get(changed) else Ledger {}, ledger))
+    and identical(
+      after.keys(),
+      if before.has(changed) { before.keys() } else { before.keys() + [changed] },
+    )
+    and every key: K { key == changed or identical(after.get(key), before.get(key)) }
 }
 
 // What one change does to its field.
@@ -102,6 +176,67 @@ spec fn is_withdrawn<V: Equal + Owned + Copy, Name: Owned + Copy>(
     })
 }
 
+// The loop cites these three before each change, after each, and at its end.
+proof fn mistake_is_first<K: FieldKey, V: Equal + Owned + Copy, Name: Owned + Copy>(
+  changes: [Change<K, V>],
+  at: Int,
+  name: Name,
+  lookahead: Lookahead<K>,
+  fields: Map<K, Ledger<V, Name>>,
+) {
+  require 0 <= at < changes.size, foresees(lookahead, changes)
+  require is_built_up_to(changes, at, name, lookahead, fields)
+  claim identical(first_mistake(changes[..at + 1]), mistake_in(changes[at], fields))
+
+  changed = key_of(changes[at])
+  if changed.merge_rule() is not :append {
+    built_is_explained(changes[..at], name, changed, fields.get(changed))
+  }
+}
+
+proof fn one_more_change<K: FieldKey, V: Equal + Owned + Copy, Name: Owned + Copy>(
+  changes: [Change<K, V>],
+  at: Int,
+  name: Name,
+  lookahead: Lookahead<K>,
+  before: Map<K, Ledger<V, Name>>,
+  after: Map<K, Ledger<V, Name>>,
+) {
+  require 0 <= at < changes.size, foresees(lookahead, changes)
+  require is_built_up_to(changes, at, name, lookahead, before)
+  require first_mistake(changes[..at + 1]) is none
+  require is_made(name, changes[at], lookahead.is_discarded(key_of(changes[at]), at), before, after)
+  claim is_built_up_to(changes, at + 1, name, lookahead, after)
+
+  prove identical(changes[..at + 1].map(key_of), changes[..at].map(key_of) + [key_of(changes[at])])
+  prove every key: K {
+    if not lookahead.is_discarded(key, at) {
+      is_built(changes[..at + 1], name, key, after.get(key))
+    }
+  } by {
+    building_step(changes, at, name, key, before.get(key), after.get(key))
+  }
+}
+
+proof fn all_are_built<K: FieldKey, V: Equal + Owned + Copy, Name: Owned + Copy>(
+  changes: [Change<K, V>],
+  name: Name,
+  lookahead: Lookahead<K>,
+  fields: Map<K, Ledger<V, Name>>,
+) {
+  require foresees(lookahead, changes),
+    is_built_up_to(changes, changes.size, name, lookahead, fields)
+  claim every key: K {
+    is_record_of(changes, name, key, fields.get(key)?.field)
+      and has_values_given(changes, key, fields.get(key)?.field)
+      and identical(summary(fields.get(key)).withdrawals, withdrawals_made(changes, name, key))
+      and summary(fields.get(key)).has_fallback == is_only_offered(changes, key)
+      and (fields.get(key) is none or is_sound(key.merge_rule(), fields.get(key) else Ledger {}))
+  } by {
+    built_is_explained(changes, name, key, fields.get(key))
+  }
+}
+
 proof fn built_is_explained<K: FieldKey, V: Equal + Owned + Copy, Name: Owned + Copy>(
   changes: [Change<K, V>],
   name: Name,
@@ -112,6 +247,7 @@ proof fn built_is_explained<K: FieldKey, V: Equal + Owned + Copy, Name: Owned + 
   claim is_record_of(changes, name, key, found?.field), has_values_given(changes, key, found?.field)
   claim identical(summary(found).withdrawals, withdrawals_made(changes, name, key))
   claim summary(found).has_fallback == is_only_offered(changes, key)
+  claim found is none or is_sound(key.merge_rule(), found else Ledger {})
   claim key.merge_rule() is :append or (found?.field.value is not none) == is_given(changes, key)
 }
 

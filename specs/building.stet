@@ -134,11 +134,3 @@ spec fn key_of<K: FieldKey, V: Equal + Owned + Copy>(change: Change<K, V>) -> K 
     :set(key, _) | :append(key, _) | :unset(key) | :withdraw(key, _) | :fallback(key, _) => key
   }
 }
-
-spec fn unsets_list_at<K: FieldKey, V: Equal + Owned + Copy>(
-  changes: [Change<K, V>],
-  key: K,
-  at: Int,
-) -> Bool {
-  key.merge_rule() is :append and changes.get(at) is some(:unset(cleared)) and cleared == key
-}
