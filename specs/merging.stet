@@ -23,7 +23,8 @@ internal spec fn overlaid<K: FieldKey, V: Equal + Owned + Copy, Name: Owned + Co
   left = withdrawn_from(below, above.withdrawals)
   Summary {
     value: if below.value is some(first) and above.value is some(second) {
-      some(combine(key, first, second))
+      // This is one call of `combine`. Put this way, proofs can follow one that might overflow.
+      some(folded(key, first, [second], combine))
     } else {
       above.value else below.value
     },
@@ -35,7 +36,7 @@ internal spec fn overlaid<K: FieldKey, V: Equal + Owned + Copy, Name: Owned + Co
   }
 }
 
-// What merging does to one field, where none stands for a field that isn't mentioned.
+// A merged ledger follows that rule. None stands for a field that isn't mentioned.
 spec fn is_merge_of<K: FieldKey, V: Equal + Owned + Copy, Name: Owned + Copy, E>(
   key: K,
   earlier: Ledger<V, Name>?,
@@ -45,32 +46,8 @@ spec fn is_merge_of<K: FieldKey, V: Equal + Owned + Copy, Name: Owned + Copy, E>
 ) -> Bool {
   opaque
   if later is none { return identical(merged, earlier) }
-  below = summary(earlier)
-  above = summary(later)
-  after = summary(merged)
-  if above.unset_by is not none { return identical(after, above) }
-  if above.has_fallback and below.value is some(first) {
-    rest = after_fallback(above.breakdown)
-    return folded(key, first, joined(rest), combine) returns value
-      and identical(after, Summary { ..below, value, breakdown: below.breakdown + rest })
-  }
-
-  has_fallback = above.has_fallback and below.unset_by is none
-  if key.merge_rule() is :replace and above.value is not none {
-    return identical(after, Summary { ..above, unset_by: below.unset_by, has_fallback })
-  }
-
-  left = withdrawn_from(below, above.withdrawals)
-  identical(after.items, left.items + above.items)
-    and identical(after.breakdown, left.breakdown + above.breakdown)
-    and identical(after.withdrawals, left.withdrawals)
-    and identical(after.unset_by, below.unset_by)
-    and after.has_fallback == (below.has_fallback or has_fallback)
-    and if below.value is some(first) and above.value is some(second) {
-      combine(key, first, second) returns both and identical(after.value, some(both))
-    } else {
-      identical(after.value, above.value else below.value)
-    }
+  overlaid(key, summary(earlier), summary(later), combine) returns expected
+    and identical(summary(merged), expected)
 }
 
 // How `combine` fails on the values that a merge has to combine, or none if there aren't two or it
