@@ -10,7 +10,7 @@ pub module
 
 part building, merging, ledger, lookahead
 part specs/summary, specs/building, specs/withdrawing, specs/merging, specs/stacking
-part proofs/building, proofs/ledger, proofs/merge_all, proofs/withdrawing
+part proofs/building, proofs/ledger, proofs/merging, proofs/withdrawing
 
 // What a later layer's value does to an earlier one's. Any field can be unset, whatever its rule.
 pub type Rule = replace | append | combine

@@ -1,15 +1,26 @@
 // The laws that relate several merges. This file is only here for its proofs, and the package's
 // users can't import it.
+
+// The code that the claims are about.
 import ./layers {
-  Change, Contribution, FieldKey, Layer, Ledger, Summary, Withdrawal, all_keys, count_overflowed,
-  first_mentions, withdrawn_items, items_left, joined, one_is_withdrawn, Share, Tally,
-  items_left_join, items_left_twice, merge, merge_all, no_withdrawals, nothing_is_counted, overlaid,
-  recounted, recounted_in_two_goes, recounted_in_two_parts, share_of, shares_left_join,
-  shares_left_twice, stacked, summary, summary_says_all, withdrawn_from, after_fallback,
-  is_only_offered, offer_is_given, folded, is_well_formed, summary_is_well_formed,
+  Change, Contribution, FieldKey, Layer, Ledger, Withdrawal, count_overflowed, merge, merge_all,
 }
 
-part proofs/fallbacks, proofs/itemizing, proofs/stacks
+// The definitions that they're written in.
+import ./layers {
+  Summary, after_fallback, all_keys, first_mentions, folded, holds, is_only_offered, is_well_formed,
+  joined, overlaid, recounted, stacked, summary, withdrawn_from, withdrawn_items,
+}
+
+// The lemmas that their proofs cite.
+import ./layers {
+  counts_are_summarized, counts_match_losses, items_left_join, items_left_twice, no_withdrawals,
+  nothing_is_counted, offer_is_given, recounted_in_two_goes, recounted_in_two_parts,
+  shares_left_join, shares_left_twice, summary_is_well_formed, summary_says_all,
+  unwithdrawn_stays_in, withdrawn_stays_out,
+}
+
+part proofs/breakdowns, proofs/fallbacks, proofs/stacks
 
 // The laws compare ledgers, and no reader can tell two identical ones apart.
 pub proof fn a_ledger_decides_every_answer<K: FieldKey, V: Equal + Owned + Copy, Name: Owned + Copy>(
@@ -31,11 +42,7 @@ pub proof fn merging_is_associative<K: FieldKey, V: Equal + Owned + Copy, Name: 
   key: K,
   combine: pure fn(K, V, V) -> V,
 ) {
-  require every x: V, y: V, z: V {
-    identical(combine(key, combine(key, x, y), z), combine(key, x, combine(key, y, z)))
-  }
-
-  require can_regroup(key, [b, c], combine)
+  require is_associative(key, combine), can_regroup(key, [b, c], combine)
 
   claim if merge(a, b, combine) returns ab
       and merge(b, c, combine) returns bc
@@ -527,10 +534,6 @@ spec fn withdraws_nothing<K: FieldKey, V: Equal + Owned + Copy, Name: Owned + Co
   claim result == every key: K { layer.withdrawals(key).is_empty() }
 
   every key: K { (layer.ledger(key)?.withdrawals else []).size == 0 }
-}
-
-spec fn holds<V: Equal + Owned + Copy>(items: [V], item: V) -> Bool {
-  any other in items { identical(other, item) }
 }
 
 spec fn kept_or_counted<K: FieldKey, V: Equal + Owned + Copy, Name: Owned + Copy>(

@@ -105,7 +105,7 @@ proof fn share_is_at<V: Equal + Owned + Copy, Name: Owned + Copy>(
   claim identical(joined(shares)[start..end], shares[at].values)
 }
 
-internal proof fn one_is_withdrawn<V: Equal + Owned + Copy>(items: [V], item: V) {
+proof fn one_is_withdrawn<V: Equal + Owned + Copy>(items: [V], item: V) {
   spec left = items_left(items, [item])
   claim identical(left, items.filter(other => other != item))
   claim left.size == items.count(other => other != item)
@@ -139,7 +139,7 @@ proof fn shares_left_join_up<V: Equal + Owned + Copy, Name: Owned + Copy>(
 }
 
 // Withdrawals that remove no item leave the breakdown alone.
-internal proof fn nothing_is_withdrawn<V: Equal + Owned + Copy, Name: Owned + Copy>(
+proof fn nothing_is_withdrawn<V: Equal + Owned + Copy, Name: Owned + Copy>(
   shares: [Share<V, Name>],
   withdrawn: [V],
 ) {

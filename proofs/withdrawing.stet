@@ -1,4 +1,5 @@
-// The lemmas that let withdrawals be applied in several goes, or to a list in several parts.
+// The lemmas about withdrawals. The first let them be applied in several goes, or to a list in
+// several parts.
 part of layers
 
 internal proof fn items_left_twice<V: Equal + Owned + Copy>(items: [V], first: [V], second: [V]) {
@@ -127,4 +128,91 @@ internal proof fn recounted_in_two_parts<V: Equal + Owned + Copy, Name: Owned + 
     recounted_in_two_parts(lower, upper, rest)
     items_left_join(lower, upper, withdrawn_items(rest))
   }
+}
+
+// The rest are for the laws on withdrawals.
+internal proof fn withdrawn_stays_out<K: FieldKey, V: Equal + Owned + Copy, Name: Owned + Copy, E>(
+  key: K,
+  stack: [Layer<K, V, Name>],
+  at: Int,
+  withdrawal: Withdrawal<V, Name>,
+  combine: pure fn(K, V, V) -> V fails E,
+) {
+  require 0 <= at < stack.size, key.merge_rule() is :append
+  require any made in stack[at].withdrawals(key) { identical(made, withdrawal) }
+  require every layer in stack[at..] {
+    every item in (layer.items(key) else []) { item != withdrawal.item }
+  }
+
+  claim if stacked(key, stack, combine) returns field {
+    every item in field.items { item != withdrawal.item }
+  }
+
+  own = summary(stack[stack.size - 1].ledger(key))
+  if at < stack.size - 1 {
+    withdrawn_stays_out(key, stack[..stack.size - 1], at, withdrawal, combine)
+  }
+
+  if stacked(key, stack[..stack.size - 1], combine) returns below {
+    prove every item in items_left(below.items, withdrawn_items(own.withdrawals)) {
+      item != withdrawal.item
+    }
+  }
+}
+
+internal proof fn unwithdrawn_stays_in<K: FieldKey, V: Equal + Owned + Copy, Name: Owned + Copy, E>(
+  key: K,
+  stack: [Layer<K, V, Name>],
+  at: Int,
+  item: V,
+  combine: pure fn(K, V, V) -> V fails E,
+) {
+  require 0 <= at < stack.size, key.merge_rule() is :append
+  require holds(stack[at].items(key) else [], item)
+  require every layer in stack[at + 1..] {
+    layer.unset_by(key) is none and every made in layer.withdrawals(key) { item != made.item }
+  }
+
+  claim if stacked(key, stack, combine) returns field { holds(field.items, item) }
+
+  own = summary(stack[stack.size - 1].ledger(key))
+  if at < stack.size - 1 {
+    unwithdrawn_stays_in(key, stack[..stack.size - 1], at, item, combine)
+    prove own.unset_by is none and every other in withdrawn_items(own.withdrawals) { item != other }
+  } else {
+    prove holds(own.items, item)
+  }
+
+  if stacked(key, stack[..stack.size - 1], combine) returns below {
+    left = items_left(below.items, withdrawn_items(own.withdrawals))
+    prove holds(left, item) or holds(own.items, item)
+  }
+}
+
+spec fn counted<V: Equal + Owned + Copy, Name: Owned + Copy>(tallies: [Tally<V, Name>]) -> Int {
+  tallies.sum(tally => tally.removed)
+}
+
+internal proof fn counts_match_losses<V: Equal + Owned + Copy, Name: Owned + Copy>(
+  items: [V],
+  tallies: [Tally<V, Name>],
+) {
+  claim items_left(items, withdrawn_items(tallies)).size + counted(recounted(items, tallies))
+    == items.size + counted(tallies)
+
+  if tallies.last() is some(last) {
+    rest = tallies[..tallies.size - 1]
+    counts_match_losses(items, rest)
+    prove identical(withdrawn_items(tallies), withdrawn_items(rest) + [last.item])
+    items_left_twice(items, withdrawn_items(rest), [last.item])
+    one_is_withdrawn(items_left(items, withdrawn_items(rest)), last.item)
+  }
+}
+
+internal proof fn counts_are_summarized<K: FieldKey, V: Equal + Owned + Copy, Name: Owned + Copy>(
+  key: K,
+  layer: Layer<K, V, Name>,
+) {
+  claim layer.withdrawals(key).sum(made => made.removed)
+    == counted(summary(layer.ledger(key)).withdrawals)
 }

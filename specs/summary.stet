@@ -40,7 +40,7 @@ internal spec fn summary<V: Equal + Owned + Copy, Name: Owned + Copy>(
   }
 }
 
-internal spec fn share_of<V: Equal + Owned + Copy, Name: Owned + Copy>(
+spec fn share_of<V: Equal + Owned + Copy, Name: Owned + Copy>(
   entry: Contribution<V, Name>,
 ) -> Share<V, Name> {
   match entry.value {
@@ -88,9 +88,7 @@ spec fn paired<V: Equal + Owned + Copy, Name: Owned + Copy>(
   paired(names[..names.size - 1], values[..values.size - 1]) + [Share { layer, values: [value] }]
 }
 
-internal spec fn names_in<V: Equal + Owned + Copy, Name: Owned + Copy>(
-  shares: [Share<V, Name>],
-) -> [Name] {
+spec fn names_in<V: Equal + Owned + Copy, Name: Owned + Copy>(shares: [Share<V, Name>]) -> [Name] {
   shares.map(share => share.layer)
 }
 

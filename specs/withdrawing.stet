@@ -21,12 +21,12 @@ internal spec fn withdrawn_items<V: Equal + Owned + Copy, Name: Owned + Copy>(
 }
 
 // The items that equal none of those that were withdrawn, in their order.
-internal spec fn items_left<V: Equal + Owned + Copy>(items: [V], withdrawn: [V]) -> [V] {
+spec fn items_left<V: Equal + Owned + Copy>(items: [V], withdrawn: [V]) -> [V] {
   items.filter(item => not withdrawn.any(other => item == other))
 }
 
 // What each contributor has left, leaving out those that gave items and have none.
-internal spec fn shares_left<V: Equal + Owned + Copy, Name: Owned + Copy>(
+spec fn shares_left<V: Equal + Owned + Copy, Name: Owned + Copy>(
   shares: [Share<V, Name>],
   withdrawn: [V],
 ) -> [Share<V, Name>] {
@@ -48,4 +48,8 @@ internal spec fn recounted<V: Equal + Owned + Copy, Name: Owned + Copy>(
   before = tallies[..tallies.size - 1]
   reached = items_left(items, withdrawn_items(before)).count(item => item == last.item)
   recounted(items, before) + [Tally { ..last, removed: last.removed + reached }]
+}
+
+internal spec fn holds<V: Equal + Owned + Copy>(items: [V], item: V) -> Bool {
+  any other in items { identical(other, item) }
 }
