@@ -123,7 +123,7 @@ error: Setting { name: "fees" } is a list, so it's appended to and can't be set
 `Layer.of` takes time in proportion to what its changes hold, plus a list's items for each withdrawal that stays on record. A withdrawal costs the same however long its list is if the same call unsets it, by a later layer of a `merge_all` or a later change of a `Layer.of`.
 
 ## What's proved
-These hold for any rules, keys and names, and for any values whose `==` is true just when they're the same. Building, merging and `breakdown` are proved for floats too, but the laws aren't. The laws are in proved.stet, and the other claims are in layers.stet.
+These hold for any rules, keys and names, and for any values whose `==` is true just when they're the same. Building, merging and `breakdown` are proved for floats too, but the laws aren't. The laws are in laws/, and the other claims are on the calls themselves.
 
 **Building a layer**
 - `Layer.of` fails just when a change doesn't suit its rule or a combined field is set twice, and it reports the first such change.

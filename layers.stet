@@ -4,7 +4,7 @@
 // This file has the public types and the methods that read a layer. `Layer.of` is in building.stet,
 // and `merge` and `merge_all` are in merging.stet. Both edit fields through ledger.stet, and skip
 // work with lookahead.stet. specs/ defines the terms that claims use, and proofs/ has their lemmas.
-// The laws that relate several calls are in proved.stet.
+// proved.stet and laws/ have the claims that relate several calls, or say that one finishes.
 
 pub module
 

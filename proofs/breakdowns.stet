@@ -1,4 +1,4 @@
-// The lemmas behind the laws on breakdowns.
+// The lemmas behind laws/breakdowns.stet.
 part of proved
 
 proof fn totals_join<K: FieldKey, V: Equal + Owned + Copy>(

@@ -1,4 +1,4 @@
-// The lemmas behind proved.stet's laws about fallbacks.
+// The lemmas behind laws/fallbacks.stet.
 part of proved
 
 proof fn stopped_fallback_is_ignored<K: FieldKey, V: Equal + Owned + Copy, Name: Owned + Copy, E>(

@@ -1,4 +1,4 @@
-// The lemmas behind proved.stet's laws about stacks.
+// The lemmas behind laws/grouping.stet and laws/unsets.stet.
 part of proved
 
 // A stack that doesn't fail has the same field under `total`, so the other lemmas needn't consider

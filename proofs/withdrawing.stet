@@ -130,7 +130,7 @@ internal proof fn recounted_in_two_parts<V: Equal + Owned + Copy, Name: Owned + 
   }
 }
 
-// The rest are for the laws on withdrawals.
+// The rest are for laws/withdrawals.stet.
 internal proof fn withdrawn_stays_out<K: FieldKey, V: Equal + Owned + Copy, Name: Owned + Copy, E>(
   key: K,
   stack: [Layer<K, V, Name>],
