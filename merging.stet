@@ -1,4 +1,8 @@
 // Merges two layers, or a stack of them.
+//
+// `stet prove` calls this file's claims on failures "empty". That's no gap. Claims are proved again
+// for each program, and the note is about the scripts in test/, whose `combine` can't fail. They're
+// also proved for proved.stet, where `combine` may fail in any way, and there they aren't empty.
 part of layers
 
 // Merges `later` over `earlier`. Where both have a value for a combined field, it calls
@@ -22,7 +26,8 @@ pub fn merge<K: FieldKey, V: Equal + Owned + Copy, Name: Owned + Copy, E>(
     )
   }
 
-  // It fails just when values that it keeps can't be combined, and then with that failure.
+  // It fails just when values that it keeps can't be combined, and then with that failure. The top
+  // of this file says why `stet prove` calls that empty.
   claim fails == any key: K {
     failure_of(key, earlier.field(key), later.ledger(key), combine) is not none
   }
@@ -64,7 +69,8 @@ pub fn merge_all<K: FieldKey, V: Equal + Owned + Copy, Name: Owned + Copy, E>(
 
   claim if succeeds { identical(result.keys(), first_mentions(all_keys(stack))) }
 
-  // It only fails on values that would have been kept.
+  // It only fails on values that would have been kept. This is called empty too, for the same
+  // reason as `merge`'s claim.
   claim if fails problem {
     any key: K {
       combined_value(key, stack[first_visible(stack, key)..], combine) fails cause
