@@ -16,8 +16,14 @@ type Numbers = Layer<Numbered, Int, Int>
 
 fn add(_key: Numbered, earlier: Int, later: Int) -> Int { earlier + later }
 
+fn merge_one_at_a_time(stack: [Numbers]) -> Numbers {
+  var merged = Numbers.empty()
+  for layer in stack { merged = merge(merged, layer, add) }
+  merged
+}
+
 // Every layer adds to the same list and the same total, and brings a field of its own.
-fn merges_deep_stack() -> Bool {
+fn merges_deep_stack(merge_stack: fn([Numbers]) -> Numbers) -> Bool {
   list = Numbered { number: 0, rule: :append }
   total = Numbered { number: 0, rule: :combine }
   stack = List.filled_by(size, name => Numbers.of(name, [
@@ -26,7 +32,7 @@ fn merges_deep_stack() -> Bool {
     :set(Numbered { number: name, rule: :replace }, name),
   ]))
 
-  merged = merge_all(stack, add)
+  merged = merge_stack(stack)
   names = List.filled_by(size, name => name)
   merged.items(list) == names
     and merged.value(total) == size
@@ -88,7 +94,12 @@ fn withdraws_from_long_list(items_per_layer: Int) -> Bool {
 }
 
 fn main() {
-  expect_within(limit, "merging a deep stack", merges_deep_stack)
+  expect_within(
+    limit,
+    "merging a deep stack",
+    () => merges_deep_stack(stack => merge_all(stack, add)),
+  )
+  expect_within(limit, "adding layers one at a time", () => merges_deep_stack(merge_one_at_a_time))
   expect_within(limit, "merging a wide stack", merges_wide_stack)
   expect_within(limit, "dropping a fallback", drops_fallback_from_deep_run)
   expect_within(limit, "withdrawing from one layer", () => withdraws_from_long_list(item_count))
