@@ -1,17 +1,20 @@
 # layers
-Merges layers of partial values, such as defaults, a project file and flags, later over earlier. Each field is replaced, appended to or combined, any layer can unset it, offer it a fallback or withdraw items from its list, and the result says which layers it came from and what each gave. You bring the types for keys, values and layer names. Values need `==`, but no order or hash.
+This package merges settings that arrive in layers, such as defaults, a project file and flags. Each layer speaks of only a few fields, and later layers go over earlier ones. The result gives each field's value, and says which layers it came from.
 
 Add it to a Stet project with `stet add DIR local/layers`, where DIR is this folder.
+
+## Merge some layers
+Declare a type for your keys, and give each key a rule. Then build each layer with `Layer.of`, and pass them to `merge_all`, earliest first, with a function that combines two values.
 
 ```stet
 import local/layers { FieldKey, Layer, Rule, merge_all }
 
-type Term = unit_price | fees | discount
+type Term = price | fees | discount
 
 Term is FieldKey {
   fn merge_rule(self) -> Rule {
     match self {
-      :unit_price => :replace
+      :price => :replace
       :fees => :append
       :discount => :combine
     }
@@ -21,41 +24,30 @@ Term is FieldKey {
 type Terms = Layer<Term, Int, Text>  // The types of its keys, values and layer names.
 
 fn main() {
-  standard = Terms.of("standard", [:set(:unit_price, 900), :append(:fees, [50, 7]), :set(:discount, 5)])
-  regional = Terms.of("regional", [:set(:unit_price, 850), :append(:fees, [20])])
-  partner = Terms.of("partner", [:fallback(:unit_price, 700)])  // Unless a price is already agreed.
-  customer = Terms.of("customer", [:withdraw(:fees, 50), :set(:discount, 10)])
-  terms = merge_all([standard, regional, partner, customer], (_key, earlier, later) => earlier + later)
+  standard = Terms.of("standard", [:set(:price, 900), :append(:fees, [50, 7]), :set(:discount, 5)])
+  regional = Terms.of("regional", [:set(:price, 850), :append(:fees, [20])])
+  customer = Terms.of("customer", [:set(:discount, 10)])
+  terms = merge_all([standard, regional, customer], (_key, earlier, later) => earlier + later)
 
-  if terms.value(:unit_price) is some(price) {
-    Console.print("{price} each, from {terms.contributors(:unit_price).join(" and ")}")
+  if terms.value(:price) is some(price) {
+    Console.print("{price} each, from {terms.contributors(:price).join(" and ")}")
+  }
+
+  if terms.items(:fees) is some(fees) {
+    Console.print("fees of {fees}, from {terms.contributors(:fees).join(" and ")}")
   }
 
   if terms.value(:discount) is some(discount) {
     Console.print("{discount} off, from {terms.contributors(:discount).join(" and ")}")
-  }
-
-  for entry in terms.breakdown(:fees) {
-    if entry.value is :list(fees) { Console.print("{entry.layer} fees: {fees}") }
-  }
-
-  for waiver in terms.withdrawals(:fees) {
-    Console.print("{waiver.layer} waived {waiver.item}, which removed {waiver.removed}")
   }
 }
 ```
 This prints:
 ```
 850 each, from regional
+fees of [50, 7, 20], from standard and regional
 15 off, from standard and customer
-standard fees: [7]
-regional fees: [20]
-customer waived 50, which removed 1
 ```
-demo/main.stet is a longer program, whose values are of several kinds.
-
-## Rules
-Your key type gives each field its rule, so layers can't disagree about it. It has to be a type that you declare, so wrap a Text in a `data` record, as under [Text keys](#text-keys). If the rules are only known at run time, put the rule in the key, as test/speed_of_large_merges.stet does, and make all your keys in one place. Two keys that differ only in their rule are separate fields, and unsetting one leaves the other.
 
 | Rule | A layer says | The merged field has | Its contributors are |
 |-|-|-|-|
@@ -63,16 +55,90 @@ Your key type gives each field its rule, so layers can't disagree about it. It h
 | `:append` | `:append(key, items)` | the lists, joined in order | each layer that gave a list, unless withdrawals emptied it |
 | `:combine` | `:set(key, value)` | the values, combined in order | each layer that gave a value |
 
-`:unset(key)` discards the value, the contributors and the withdrawals beneath it. A merged layer remembers the unset even after the field is refilled, so you can merge any run of adjacent layers ahead of time, and stack the result like any other layer.
+A layer can also [unset a field, offer it a fallback or withdraw an item](#unsets-fallbacks-and-withdrawals). Values need `==`, but no order or hash. demo/main.stet is a longer program, whose values are of several kinds.
 
-**Runs that you stack together mustn't share a layer, or it counts twice.** Names are only labels, so nothing notices or refuses that. Say that standard gives discount 5 and fee 50, and regional withdraws the fee. If you merge standard with regional, and standard with customer, and then merge those two, the discount is 10 and the waived fee is back. Put each layer in just one run instead: merge standard with regional, and then put customer alone on top. The discount is then 5, and the fee stays waived. One run can still be the base of any number of separate stacks.
+## Calls
+| Call | What it does |
+|-|-|
+| `Layer.of(name, changes)` | Builds a layer, applying its changes in order. It fails with a `Mistake` if a change doesn't suit its field's rule, or if a combined field is set twice with no unset between. A fallback counts as a set, used or not. |
+| `Layer.empty()` | Returns the layer that says nothing. |
+| `merge(earlier, later, combine)` | Merges two layers into one. |
+| `merge_all(stack, combine)` | Merges a list of layers, earliest first. |
+| `value(key)` | Returns a replaced or combined field's value, or none. **It panics if the rule is `:append`.** |
+| `items(key)` | Returns an appended field's list, or none. **It panics if the rule is anything else.** |
+| `contributors(key)` | Names the layers that the value came from, earliest first. |
+| `unset_by(key)` | Names the last layer that unset the field, even if it has been refilled. |
+| `field(key)` | Returns all of those in one record, for any rule, or none if no layer mentioned the field. |
+| `breakdown(key)` | Returns a `Contribution { layer, value }` for each contributor, in order. The value is a copy of the `:list` of items that it has left, or of its own `:single` value before any combining. |
+| `withdrawals(key)` | Returns a `Withdrawal { item, layer, removed }` for each withdrawal since the last unset, in the order made. An item is counted by the first one that reached it, so `removed` is 0 for one that has gone stale. |
+| `keys()` | Lists the fields that were mentioned, including those with no value, in order of first mention. |
 
-`:fallback(key, value)` sets a replaced or combined field only if it has no value beneath, from an earlier layer or an earlier change of the same layer. Later layers then treat it like any other set. If there's a value beneath, even 0 or an empty text, it does nothing and its layer isn't a contributor. A field that was unset has no value, so a fallback above the unset is used. A merged run remembers its fallback: stack the run over a value, and the fallback drops out while the run's other values stay.
+## Add layers one at a time, and walk every field
+To add layers as they arrive, start from the earliest, and put each on top with `merge`. Other ways are [much slower](#costs). To walk every field, call `field` for each of `keys()`, since `value` would panic at the first list.
 
-`:withdraw(key, item)` removes every equal item beneath it from a list, whether an earlier layer gave it or an earlier change of the same layer. The other items keep their order and their sources, and an equal item that's appended afterward stays. The item needn't be there. A layer that gave items and has none left is no longer a contributor, though one that gave only an empty list still is, and a list with no contributor has no value. A merged run carries its withdrawals, which go on removing and counting items when you stack it over other layers. Items match by `==`, so a NaN can't be withdrawn.
+```stet
+import local/layers { FieldKey, Layer, Rule, merge }
 
-## Text keys
-Declare the record with `data`, so that a refusal can show its key.
+type Setting = compiler | include | cache
+
+Setting is FieldKey {
+  fn merge_rule(self) -> Rule { if self is :include { :append } else { :replace } }
+}
+
+type Settings = Layer<Setting, Text, Text>
+
+fn main() {
+  arriving = [
+    Settings.of("defaults", [:set(:compiler, "cc"), :append(:include, ["std", "old"])]),
+    Settings.of("project", [:append(:include, ["vendor"]), :withdraw(:include, "old")]),
+    Settings.of("plugin", [:fallback(:compiler, "gcc"), :fallback(:cache, ".cache")]),
+    Settings.of("flags", [:unset(:cache)]),
+  ]
+
+  var settings = Settings.empty()
+  for layer in arriving {
+    settings = merge(settings, layer, (_key, _earlier, later) => later)
+  }
+
+  for key in settings.keys() {
+    match settings.field(key)?.value {
+      some(:single(value)) => Console.print("{key} is {value}")
+      some(:list(items)) => Console.print("{key} has {items.join(" and ")}")
+      none => Console.print("{key} has no value")
+    }
+  }
+}
+```
+This prints:
+```
+compiler is cc
+include has std and vendor
+cache has no value
+```
+
+## Unsets, fallbacks and withdrawals
+Each of these acts on what's beneath it, which comes from earlier layers and from earlier changes of its own layer.
+
+`:unset(key)` discards a field's value, contributors and withdrawals.
+
+`:fallback(key, value)` sets a replaced or combined field only if it has no value, as after an unset. Later layers then treat it like any other set. Any value stops it, even 0 or an empty text, and then its layer isn't a contributor.
+
+`:withdraw(key, item)` removes every equal item from a list, if there are any. The other items keep their order and their sources, and an equal item that's appended afterward stays. A layer that gave items and has none left is no longer a contributor, though one that gave only an empty list still is. A list with no contributor has no value. Items match by `==`, so a NaN can't be withdrawn.
+
+## Merging ahead of time
+You can merge any run of adjacent layers ahead of time, and stack the result like any other layer. The run remembers its unsets, even of fields that it refills. Its withdrawals go on removing and counting items. If it's stacked over a value, its fallback drops out and its other values stay.
+
+**Runs that you stack together mustn't share a layer, or it counts twice.** Names are only labels, so nothing notices that. Say that standard gives discount 5 and fee 50, and regional withdraws the fee. If you merge standard with regional, and standard with customer, and then merge those two, the discount is 10 and the waived fee is back. Merge standard with regional instead, and put customer alone on top. One run can still be the base of any number of separate stacks.
+
+## The combining function
+`combine(key, earlier, later)` is only called for combined fields. **It's up to you to keep it associative for each key, and to pass the same one to every merge.** Nothing checks that, and adding floats isn't associative.
+
+If it fails, the merge fails with it. It's never given a value that a later layer in the same call unsets, or a fallback that does nothing. But a run that's merged ahead of time can't know about the layers above or beneath it, and fails on its own conflicts. So one grouping may fail where another doesn't, as when a checked sum overflows.
+
+## Keys
+Your key type gives each field its rule, so layers can't disagree about it. If the rules are only known at run time, put the rule in the key, and make all your keys in one place. **Two keys that differ only in their rule are separate fields,** and unsetting one leaves the other.
+
+A key has to be of a type that you declare, so wrap a Text in a record. Declare that with `data`, so that a refusal can show its key.
 
 ```stet
 import local/layers { FieldKey, Layer, Rule }
@@ -80,13 +146,7 @@ import local/layers { FieldKey, Layer, Rule }
 data Setting { name: Text }
 
 Setting is FieldKey {
-  fn merge_rule(self) -> Rule {
-    match @name {
-      "fees" | "taxes" => :append
-      "discount" => :combine
-      else => :replace
-    }
-  }
+  fn merge_rule(self) -> Rule { if @name == "fees" { :append } else { :replace } }
 }
 
 fn main() {
@@ -98,79 +158,37 @@ Nothing catches that refusal, so the program stops with:
 ```
 error: Setting { name: "fees" } is a list, so it's appended to and can't be set
 ```
-**A plain record, `type Setting { name: Text }`, hides both the field and the reason.** Stet won't log what such a record holds, so the same program prints only `error: Mistake`. So does a `data` key with a plain record inside it. `stet check` warns of both. If you need a plain record, give it a `text` method, with `Setting is Shown`.
+**A plain record, `type Setting { name: Text }`, hides both the field and the reason.** Stet won't log what it holds, so the same program prints only `error: Mistake`. So does a `data` key with a plain record inside it. `stet check` warns of both. If you need a plain record, give it a `text` method, with `Setting is Shown`.
 
-## Calls
-| Call | What it does |
-|-|-|
-| `Layer.of(name, changes)` | Builds a layer, applying its changes in order. It fails with a `Mistake` if a change doesn't suit its field's rule, or if a combined field is set twice with no unset between. A fallback counts as a set, used or not. |
-| `Layer.empty()` | Returns the layer that says nothing. |
-| `merge(earlier, later, combine)` | Merges two layers. |
-| `merge_all(stack, combine)` | Merges a list of layers, earliest first. |
-| `value(key)` | Returns a replaced or combined field's value, or none. It panics if the rule is `:append`. |
-| `items(key)` | Returns an appended field's list, or none. It panics if the rule is anything else. |
-| `contributors(key)` | Names the layers that the value came from, earliest first. |
-| `unset_by(key)` | Names the last layer that unset the field, even if it has been refilled. |
-| `field(key)` | Returns all of those in one record, for any rule, or none if no layer mentioned the field. |
-| `breakdown(key)` | Returns a `Contribution { layer, value }` for each contributor, in the same order. The value is `:list` of the items that it has left, or `:single` of the winning value or of its own value before any combining. These are copies. |
-| `withdrawals(key)` | Returns a `Withdrawal { item, layer, removed }` for each withdrawal since the last unset, in the order made. An item is counted by the first one that reached it, so `removed` is 0 for one that has gone stale. |
-| `keys()` | Lists the fields that were mentioned, including those with no value, in order of first mention. |
+## Costs
+`Layer.of` takes time in proportion to what its changes hold, and `merge_all` to what all its layers hold. `merge` takes time in proportion to what the later layer holds, since it edits the earlier one in place. But if you use the earlier one again, even just after catching a failure, it's copied first.
 
-`combine(key, earlier, later)` is only called for combined fields. It's up to you to keep it associative for each key, and to pass the same one to every merge. Adding floats isn't associative. If it fails, the merge fails with it. It's never given a value that a later layer in the same call unsets, so an unset can settle a conflict beneath it. Nor is it given a fallback that does nothing. But a run that you merge ahead of time can't know about the layers above or beneath it, and fails on its own conflicts. When a run's fallback drops out, each of its other values takes another call.
+So add layers from the bottom up. For 10,000 small layers, `base = merge(base, layer, …)` in a loop took 0.03 seconds. Merging from the top down took 10 seconds, and `merge_all([base, layer], …)` in a loop took 13, because both copy all that's been merged so far each time.
 
-`merge_all` takes time in proportion to what the layers hold, plus a list's items and contributors for each withdrawal that stays on record, plus your `combine` calls. Those only borrow their values, so one that joins texts or lists copies all that came before, each time. In a stack of many thousands of layers, use `:append` for those.
-
-`Layer.of` takes time in proportion to what its changes hold, plus a list's items for each withdrawal that stays on record. A withdrawal costs the same however long its list is if the same call unsets it, by a later layer of a `merge_all` or a later change of a `Layer.of`.
+Two things cost more:
+- Each withdrawal reads its list's items and contributors, unless the same call goes on to unset the list. A thousand withdrawals from 100,000 texts take about half a second if one layer gave them, and two seconds if each came from its own.
+- `combine` only borrows its values, so one that joins texts or lists copies all that came before, each time. In a stack of many thousands of layers, use `:append` for those. When a run's fallback drops out, each of its other values takes another call.
 
 ## What's proved
-These hold for any rules, keys and names, and for any values whose `==` is true just when they're the same. Building, merging and `breakdown` are proved for floats too, but the laws aren't. The laws are in laws/, and the other claims are on the calls themselves.
+These hold for any keys, rules and names, and for any values whose `==` is true just when they're the same. The first two are proved for floats too.
+- `Layer.of` refuses just the mistakes above, and reports the first. Otherwise each field's value, contributors, unset, breakdown and withdrawals are as this page describes, and so is the order of the keys.
+- The same goes for the results of `merge` and `merge_all`. They fail just when `combine` fails on values that would have been kept, and with a failure that it gave.
+- Merging a run ahead of time changes no field, nor how it's explained. The empty layer changes nothing on either side.
+- Nothing beneath an unset comes back, and nor does a withdrawn item unless it's appended again. No other item is lost, and `merge` counts each item that it withdraws once.
+- A fallback never changes a value beneath it, and a field has a value if it was offered one since its last unset.
+- A breakdown names just the field's contributors, and its entries, joined or combined in order, give the value.
+- Building, merging and `breakdown` always finish. They don't panic, unless a merge would take a withdrawal's count past the largest Int. That would take centuries of removing items.
 
-**Building a layer**
-- `Layer.of` fails just when a change doesn't suit its rule or a combined field is set twice, and it reports the first such change.
-- Otherwise the layer has just the fields that its changes mention. Since its last unset, each holds the last value that it was set to, or else its first fallback, or the items that were appended and not then withdrawn. A list that was given items and has none left has no value.
-- The layer names itself once for each field that has a value. It remembers each unset, and each withdrawal since then with the number of items that it removed.
-- A field's value gives way to a value beneath just if the layer says nothing but fallbacks about that field.
+The proofs have these limits:
+- Where they compare merges, they only cover those that succeed.
+- Merging ahead of time, and a combined field's breakdown, need an associative `combine` that's the same in every merge. If it can fail, it has to agree with an associative function wherever it succeeds, as a checked sum does with a wrapping one. Regrouping three layers with `merge` alone is only proved for one that can't fail.
+- Finishing without a panic supposes that memory doesn't run out, and that your own code does so too: `combine`, `merge_rule`, and hashing or comparing your keys and values.
 
-**Merging**
-- `merge` replaces, appends or combines each field as its rule says, later over earlier, and leaves alone a field that only one side mentions.
-- The later layer's withdrawals first remove the earlier one's equal items, in order, and each adds what it removed to its count. A contributor that loses its last item is dropped.
-- The later layer's fallback is dropped if the earlier one has a value. If the later layer is a merged run, its other values are then combined onto the earlier value, in order.
-- `merge_all` builds each field's value, contributors and breakdown from the layers in order, starting at the last one that unset or replaced it. It leaves out what a later layer withdraws, and any fallback that has a value beneath it.
-- Its result has just the fields that some layer mentions. It remembers the last unset of each, and the withdrawals since then with their counts.
-- `merge` and `merge_all` fail just when `combine` fails on values that the result would have kept, and with a failure that it gave.
-
-**Reading**
-- `value`, `items`, `contributors` and `unset_by` agree with `field`.
-- `breakdown` and `withdrawals` give just what building and merging are claimed to record.
-- `keys` lists just the fields that `field` finds, once each, in order of first mention.
-
-**The laws**
-- Merging any run of adjacent layers ahead of time with `merge_all` changes no value, contributor, unset, breakdown or withdrawal, counts included, and not the order of the keys. Nor does any field change if you cut a stack in two and join the parts with `merge`, or regroup three layers.
-- Once a stack has merged, putting a layer on top with `merge` gives the same fields as `merge_all` of the longer stack. If either way succeeds, the other doesn't fail.
-- The empty layer changes no field on either side, and merging with it can't fail.
-- Nothing beneath an unset comes back, in a stack of any depth, even if the field is refilled and those layers are merged first.
-- Once a layer withdraws an item, a stack has an equal one only if that layer or a later one does. An item is only lost if a later layer unsets the field or withdraws an equal one.
-- If a layer only offers fallbacks for a field that has a value beneath it, the stack's field is just what it would be without that layer, contributors included. Nor does a fallback change a field that its own layer has already given a value.
-- A stack's field has a value if a layer offers it a fallback and nothing unsets it afterward.
-- Short of an unset, `merge` keeps each item or counts it as removed: the items and the counts add up to the same total before and after.
-- A breakdown names just the field's contributors, in order, and is empty just when there's no value. A list's entries join up to the list, and a lone entry is the value. A combined field's entries, combined in order, give its value: that's true of a new layer, and `merge` and `merge_all` keep it true.
-- `Layer.of`, `merge`, `merge_all` and `breakdown` always finish. `Layer.of` and `breakdown` never panic, and nor do `merge` and `merge_all` where nothing is withdrawn. With withdrawals, a merge only panics if a withdrawal that it carries out would get a count above the largest Int.
-
-**Where the proofs stop**
-- The laws compare merges that succeed. One grouping may fail where another doesn't.
-- Two laws need an associative `combine` that's the same in every merge: that merging ahead of time changes nothing, and that a combined field's entries give its value. Nothing checks yours. If it can fail, it has to agree with some associative function wherever it succeeds, as a checked sum does with a wrapping one.
-- Regrouping three layers with `merge` alone is proved for a `combine` that can't fail.
-- Finishing without a panic depends on your own code doing so: `combine`, `merge_rule`, hashing your keys, and comparing your keys and values. It also supposes that memory doesn't run out.
-
-## What's only tested or checked
-- Calling `value` on a list field, or `items` on any other, is caught at run time, by a panic. Tests cover both.
-- A merge checks each withdrawal's count, and panics if it would pass the largest Int, which would take centuries of removing items. That `merge_all` doesn't count a withdrawal that it goes on to unset is only tested.
-- If `combine` would fail on several fields, tests show that a merge reports the first that it meets, going through each layer's keys in order. The proof allows any of them.
-- That `combine` isn't even called on a discarded value or a fallback that does nothing, where it might panic, is only tested.
+## What's only tested
+- Values with an `equals` of their own, or that hold floats inside them, are only tested. So are `==` on layers, the text of each `Mistake`, and that `value`, `items` and a count that's too large do panic.
+- Tests show that `combine` isn't even called on a value that's unset or a fallback that does nothing. They also show that a withdrawal isn't searched for or counted if the same call unsets it.
+- If `combine` would fail on several fields, tests show that a merge reports the first that it meets, going through each layer's keys in order.
 - If `combine` fails on the same values however they're grouped, tests show that merging a run ahead of time, where that succeeds, doesn't change whether the stack fails.
-- Values with an `equals` of their own, or that hold floats inside them, are only tested.
-- The text of each `Mistake` is only tested, and so is `==` on layers. test/readme.sh checks what this page's programs print.
-- So is speed. A script merges a million layers, and three layers of a million fields, and drops a fallback from a run of a million layers. It also makes 1,000 withdrawals from a list of 100,000 texts, which takes about half a second if one layer gave them, and two seconds if each came from its own.
-- That a list isn't searched for a withdrawal that the same call unsets is tested on generated changes. test/speed_of_list_changes.stet also allows a second to withdraw and unset 100,000 texts, or to build a layer from three stretches of up to 100,000 appends, withdrawals or unsets.
+- Speed is only tested, with up to a million layers or fields, by the scripts in test/. Another of those checks what this page's programs print.
 
-tests/stack_model.tests also compares stacks, groupings and failures with a slow model, and tests/list_model.tests compares withdrawals and their counts with another. Both are written separately from the claims.
+The tests also compare stacks, groupings, failures and withdrawals with two slow models, which are written separately from the claims.
