@@ -28,7 +28,6 @@ pub proof fn merged_values_add_up<K: FieldKey, V: Equal + Owned + Copy, Name: Ow
     adds_up(key, summary(merged.ledger(key)), total)
   }
 
-  merge_overlays(key, earlier, later, combine)
   overlay_agrees(key, summary(earlier.ledger(key)), summary(later.ledger(key)), combine, total)
   overlay_adds_up(key, summary(earlier.ledger(key)), summary(later.ledger(key)), total)
 }

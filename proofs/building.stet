@@ -187,11 +187,6 @@ proof fn mistake_is_first<K: FieldKey, V: Equal + Owned + Copy, Name: Owned + Co
   require 0 <= at < changes.size, foresees(lookahead, changes)
   require is_built_up_to(changes, at, name, lookahead, fields)
   claim identical(first_mistake(changes[..at + 1]), mistake_in(changes[at], fields))
-
-  changed = key_of(changes[at])
-  if changed.merge_rule() is not :append {
-    built_is_explained(changes[..at], name, changed, fields.get(changed))
-  }
 }
 
 proof fn one_more_change<K: FieldKey, V: Equal + Owned + Copy, Name: Owned + Copy>(
@@ -232,23 +227,7 @@ proof fn all_are_built<K: FieldKey, V: Equal + Owned + Copy, Name: Owned + Copy>
       and identical(summary(fields.get(key)).withdrawals, withdrawals_made(changes, name, key))
       and summary(fields.get(key)).has_fallback == is_only_offered(changes, key)
       and (fields.get(key) is none or is_sound(key.merge_rule(), fields.get(key) else Ledger {}))
-  } by {
-    built_is_explained(changes, name, key, fields.get(key))
   }
-}
-
-proof fn built_is_explained<K: FieldKey, V: Equal + Owned + Copy, Name: Owned + Copy>(
-  changes: [Change<K, V>],
-  name: Name,
-  key: K,
-  found: Ledger<V, Name>?,
-) {
-  require is_built(changes, name, key, found)
-  claim is_record_of(changes, name, key, found?.field), has_values_given(changes, key, found?.field)
-  claim identical(summary(found).withdrawals, withdrawals_made(changes, name, key))
-  claim summary(found).has_fallback == is_only_offered(changes, key)
-  claim found is none or is_sound(key.merge_rule(), found else Ledger {})
-  claim key.merge_rule() is :append or (found?.field.value is not none) == is_given(changes, key)
 }
 
 proof fn building_step<K: FieldKey, V: Equal + Owned + Copy, Name: Owned + Copy>(
