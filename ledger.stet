@@ -29,6 +29,7 @@ fn Ledger.set<V: Equal + Owned + Copy, Name: Owned + Copy>(edit self, name: Name
   @has_fallback = false
 }
 
+// Offers a fallback, which is a set if there's no value yet.
 fn Ledger.offer<V: Equal + Owned + Copy, Name: Owned + Copy>(edit self, name: Name, take value: V) {
   if @field.value is not none { return }
   @set(name, value)

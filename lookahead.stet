@@ -20,6 +20,7 @@ type Lookahead<K: FieldKey> {
   last_unsets: Map<K, Int>,
 }
 
+// Whether a change or layer after the one at `at` unsets the field.
 fn Lookahead.is_discarded(self, key: K, at: Int) -> Bool {
   @last_unsets.get(key) is some(position) and position > at
 }
